@@ -1,0 +1,55 @@
+// The calibration curve, which says how much water a pulse stands for at each rate of flow.
+//
+// A turbine loses a roughly fixed flow to friction, so the volume of a pulse grows in a straight
+// line with its period. That's why the curve runs over periods and not over rates, and it also
+// saves the interrupt a division.
+import ./units { Period, PulseVolume, max_period, max_pulse_volume }
+
+pub const max_points = 8
+
+// The fraction bits of a slope. With these, a whole segment is off by at most a nanoliter.
+const slope_bits = 26
+const max_slope = max_pulse_volume << slope_bits
+
+pub data Point { period: Period, volume: PulseVolume }
+
+// The line from one point to the next. Its slope is in nanoliters per microsecond.
+type Segment { from: Point, span: Period = 0, slope: Int = 0 }
+  where -max_slope <= slope <= max_slope
+
+// The last point has a level segment, which also fills the slots that are left.
+pub type Curve { segments: [Segment; max_points] }
+
+// A curve for a meter that hasn't been calibrated, from the one figure in its data sheet.
+pub fn Curve.flat(nanoliters_per_pulse: PulseVolume) -> Curve {
+  through([Point { period: 0, volume: nanoliters_per_pulse }])
+}
+
+// Joins the points with straight lines.
+pub fn through(points: [Point]) -> Curve {
+  require 1 <= points.size <= max_points
+  require every i in 1..points.size { points[i - 1].period < points[i].period }
+
+  var segments = [Segment { from: points[points.size - 1] }; max_points]
+  for i in 1..points.size {
+    (from, to) = (points[i - 1], points[i])
+    span = to.period - from.period
+    slope = (to.volume - from.volume) * (1 << slope_bits) / span
+    segments[i - 1] = Segment { from, span, slope }
+  }
+
+  Curve { segments }
+}
+
+// The nanoliters in a pulse that came `period` microseconds after the one before. Beyond its first
+// and last points the curve is level, since no test fill says how the meter behaves there.
+pub fn Curve.pulse_volume(self, period: Period) -> PulseVolume {
+  var index = 0
+  for i in 1..max_points {
+    if @segments[i].from.period <= period { index = i }
+  }
+
+  segment = @segments[index]
+  offset = (period - segment.from.period).clamp(0, segment.span)
+  segment.from.volume + ((offset * segment.slope) >> slope_bits)
+}

@@ -1,0 +1,22 @@
+// The driver's units. They're all integers, so an interrupt never needs the floating-point unit.
+
+// Microseconds on a clock that never wraps or goes back, such as the time since power came on.
+pub type Time = Int where it >= 0
+
+// A meter that has been quiet for a minute is at rest, so longer gaps are all alike.
+pub const max_period = 60_000_000
+
+// The microseconds from one pulse to the next. A faster flow has a shorter period.
+pub type Period = Int where 0 <= it <= max_period
+
+// Volumes are kept in nanoliters, so that rounding each of a can's thousands of pulses loses
+// nothing that shows in milliliters.
+pub type Nanoliters = Int where it >= 0
+
+pub const nanoliters_per_ml = 1_000_000
+
+// Ten liters. A pulse much larger would overflow the curve's fixed-point arithmetic.
+pub const max_pulse_volume = 10_000 * nanoliters_per_ml
+
+// The nanoliters that one pulse stands for.
+pub type PulseVolume = Int where 1 <= it <= max_pulse_volume
