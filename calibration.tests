@@ -1,0 +1,76 @@
+import ./units { max_period, max_pulse_volume }
+
+// A fill of 10,000 pulses.
+fn fill_at(period: Int, measured_ml: Int) -> TestFill {
+  TestFill { pulses: 10_000, micros: 10_000 * period, measured_ml }
+}
+
+test "one fill gives a flat curve" {
+  expect calibrate([fill_at(9_000, 22_000)]).pulse_volume(each(0, 9_000, 90_000)) == 2_200_000
+}
+
+test "the curve passes through each fill, whatever their order" {
+  meter = calibrate([fill_at(50_000, 24_000), fill_at(5_000, 22_000), fill_at(25_000, 23_000)])
+  expect meter.pulse_volume(5_000) == 2_200_000
+  expect meter.pulse_volume(15_000) == 2_250_000
+  expect meter.pulse_volume(25_000) == 2_300_000
+  expect meter.pulse_volume(50_000) == 2_400_000
+}
+
+test "repeats at one rate are averaged" {
+  repeat = fill_at(each(8_000, 8_001, 9_000), 22_100)
+  meter = calibrate([fill_at(8_000, 21_900), repeat])
+  expect meter.pulse_volume(each(8_000, 9_000)) == 2_200_000
+}
+
+test "many rates are pooled into a curve that still fits them" {
+  // Between these rates, the true volume is 2.2 ml and 2 nl for each microsecond of the period.
+  meter = calibrate(List.filled_by(200, i => fill_at(5_000 + 500 * i, 22_100 + 10 * i)))
+  period = each(10_000, 30_000, 60_000)
+  expect (meter.pulse_volume(period) - (2_200_000 + 2 * period)).abs() <= 2
+}
+
+test "fills at every scale are pooled too" {
+  meter = calibrate(List.filled_by(26, i => fill_at(1 << i, 22_000)))
+  expect meter.pulse_volume(each(0, 1_000, max_period)) == 2_200_000
+}
+
+test "a fill that no meter could give is named" {
+  expect calibrate([]) fails :no_fills
+
+  good = fill_at(9_000, 22_000)
+  bad = each(
+    TestFill { ..good, pulses: 0 },
+    TestFill { ..good, micros: 0 },
+    TestFill { ..good, measured_ml: 0 },
+    TestFill { ..good, measured_ml: -5 },
+    TestFill { ..good, measured_ml: Int.max_value() },
+    fill_at(max_period + 1, 22_000),
+  )
+
+  expect calibrate([good, bad]) fails :impossible(1)
+}
+
+type Hundredths = Int where 1 <= it <= max_pulse_volume / 10_000
+
+test "a pulse is never worth more or less than every fill says" (
+  first: (Period, Hundredths),
+  rest: [(Period, Hundredths)],
+  at: Period,
+) {
+  // With 100 pulses, the milliliters in a fill are the hundredths of one in a pulse.
+  fills = ([first] + rest).map(((period, measured_ml)) => {
+    TestFill { pulses: 100, micros: max(100 * period, 1), measured_ml }
+  })
+
+  volume = calibrate(fills).pulse_volume(at)
+  expect fills.any(fill => fill.measured_ml * 10_000 <= volume)
+  expect fills.any(fill => fill.measured_ml * 10_000 >= volume)
+}
+
+test "any figures give a curve or a refusal" (fills: [TestFill]) {
+  _ = calibrate(fills) catch e {
+    expect (e is :no_fills) == fills.is_empty()
+    return
+  }
+}
