@@ -1,0 +1,36 @@
+// Times the meter's pulses, and tells air from water.
+//
+// Air is so much thinner than water that it spins the rotor faster than water could at any mains
+// pressure. So one fixed limit finds it, and a real surge is never mistaken for it.
+import ./config { Config }
+import ./units { Period, Time, max_period }
+
+pub type Reading = air | water(Period)
+
+pub type Meter { pub readonly last_pulse_at: Time? = none, pub readonly coasting: u16 = 0 }
+
+pub fn Meter.new() -> Meter { Meter {} }
+
+pub fn Meter.read(edit self, at: Time, config: Config) -> Reading {
+  spec races = (old @last_pulse_at) is some(last) and at - last < config.racing_period
+
+  claim (result is :air) == (races or old @coasting > 0)
+  claim @coasting == if races { config.coasting_pulses } else { max(old @coasting - 1, 0) }
+  claim @last_pulse_at == at
+
+  // A time that's out of order makes this negative, so it counts as air and isn't charged for.
+  gap = if @last_pulse_at is some(last) { at - last } else { max_period }
+  @last_pulse_at = at
+
+  if gap < config.racing_period {
+    @coasting = config.coasting_pulses
+    return :air
+  }
+
+  if @coasting > 0 {
+    @coasting -= 1
+    return :air
+  }
+
+  :water(min(gap, max_period))
+}
