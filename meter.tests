@@ -1,4 +1,4 @@
-const kiosk = Config { racing_period: 3_000, coasting_pulses: 2 }
+const kiosk = Config { racing_period: 3_000, closing_micros: 1, coasting_pulses: 2 }
 
 // Reads a first pulse, and then one after each gap. Water is shown as w, and air as a.
 fn classify(gaps: [Int]) -> Text {

@@ -3,6 +3,9 @@
 // Microseconds on a clock that never wraps or goes back, such as the time since power came on.
 pub type Time = Int where it >= 0
 
+// A length of time.
+pub type Micros = u32
+
 // A meter that has been quiet for a minute is at rest, so longer gaps are all alike.
 pub const max_period = 60_000_000
 
@@ -20,3 +23,14 @@ pub const max_pulse_volume = 10_000 * nanoliters_per_ml
 
 // The nanoliters that one pulse stands for.
 pub type PulseVolume = Int where 1 <= it <= max_pulse_volume
+
+// The milliliters that a customer has paid for.
+pub type Order = Int where 1 <= it <= 0xffff_ffff
+
+// Adds to a running total. One of nanoliters has room for nine billion liters, which is over 500
+// years of a tap that never closes.
+pub fn plus(total: Int, amount: Int) -> Int {
+  claim result == total + amount
+
+  total.checked_add(amount) else panic("a running total has outgrown 63 bits")
+}

@@ -1,0 +1,149 @@
+// One customer's fill, from the order to the receipt.
+import ./config { Config }
+import ./units { Nanoliters, Order, PulseVolume, Time, nanoliters_per_ml, plus }
+
+// Why a fill stopped before its end. Any but `canceled` leaves it paused.
+pub type Interruption = requested | no_water | air | canceled
+
+// The valve is told to open only while `pouring`. Water still reaches the can while it's `closing`,
+// which holds none if the valve is closing because the can is about to be full.
+pub type Phase = pouring | closing(Interruption?) | paused(Interruption) | finished
+
+pub type Sale {
+  pub readonly ordered_ml: Order,
+  pub readonly poured: Nanoliters = 0,
+  pub readonly phase: Phase = :pouring,
+
+  // The latest interruption, which is kept after the fill resumes.
+  pub readonly interruption: Interruption? = none,
+
+  // When the valve was last told to open or close.
+  pub readonly switched_at: Time,
+
+  // When water was last seen or the valve was opened, and whether air has been seen since.
+  dry_since: Time,
+  is_in_air: Bool = false,
+}
+  // The valve is never open, or waiting to open again, for a can that's full.
+  claim if @phase is :pouring | :paused(_) { @poured < @ordered_ml * 1_000_000 }
+
+  // Only canceling ends a fill short.
+  claim if @phase is :finished {
+    @poured >= @ordered_ml * 1_000_000 or @interruption == :canceled
+  }
+  claim if @phase is :closing(some(reason)) { @interruption == reason }
+
+pub type Receipt {
+  pub readonly ordered_ml: Order,
+  pub readonly delivered_ml: Int,
+  pub readonly charged_ml: Int,
+  pub readonly interruption: Interruption?,
+}
+  claim 0 <= @charged_ml <= @ordered_ml and @charged_ml <= @delivered_ml
+  claim @delivered_ml >= @ordered_ml or @interruption == :canceled
+
+// The water that's still owed.
+pub fn Sale.remaining(self) -> Nanoliters {
+  claim result == max(@ordered_ml * 1_000_000 - @poured, 0)
+
+  max(@ordered_ml * nanoliters_per_ml - @poured, 0)
+}
+
+// These two round in the customer's favor, and add up to the order until the can is full.
+pub fn Sale.delivered_ml(self) -> Int { @poured / nanoliters_per_ml }
+pub fn Sale.remaining_ml(self) -> Int { max(@ordered_ml - @delivered_ml(), 0) }
+
+internal fn start(ordered_ml: Order, now: Time) -> Sale {
+  Sale { ordered_ml, switched_at: now, dry_since: now }
+}
+
+// Whether water that passes the meter at this time goes into the customer's can.
+internal fn Sale.is_receiving(self, at: Time, config: Config) -> Bool {
+  match @phase {
+    :pouring => true
+    :closing(_) => at - @switched_at < config.closing_micros
+    :paused(_) | :finished => false
+  }
+}
+
+internal fn Sale.add_water(edit self, volume: PulseVolume, at: Time) {
+  require @phase is :pouring | :closing(_)
+
+  @poured = plus(@poured, volume)
+  @dry_since = at
+  @is_in_air = false
+  if @phase is :pouring and @poured >= @ordered_ml * nanoliters_per_ml {
+    @phase = :closing(none)
+    @switched_at = at
+  }
+}
+
+internal fn Sale.add_air(edit self) { @is_in_air = true }
+
+// Stops the fill. If the valve is already closing, this keeps it from opening again for a top-up.
+internal fn Sale.interrupt(edit self, reason: Interruption, now: Time) {
+  if @remaining() == 0 or @interruption == :canceled { return }
+
+  match @phase {
+    :pouring => {
+      @phase = :closing(reason)
+      @switched_at = now
+    }
+    :closing(_) => @phase = :closing(reason)
+    :paused(_) => @phase = if reason is :canceled { :finished } else { :paused(reason) }
+    :finished => return
+  }
+
+  @interruption = reason
+}
+
+// Opens the valve again, even if it hasn't finished closing. Returns false if the fill isn't
+// paused, or if the can filled up as the valve closed.
+internal fn Sale.resume(edit self, now: Time) -> Bool {
+  is_paused = @phase is :paused(_) or @phase is :closing(some(:requested | :no_water | :air))
+  if not is_paused or @remaining() == 0 { return false }
+  @open(now)
+  true
+}
+
+// Does whatever has come due by now.
+internal fn Sale.advance(edit self, now: Time, config: Config) {
+  match @phase {
+    :pouring => if now - @dry_since >= config.dry_micros {
+      @interrupt(if @is_in_air { :air } else { :no_water }, now)
+    }
+    :closing(reason) => if not @is_receiving(now, config) { @settle(reason, now) }
+    :paused(_) | :finished => {}
+  }
+}
+
+// The valve has shut, so what's in the can is known.
+fn Sale.settle(edit self, reason: Interruption?, now: Time) {
+  if @remaining() == 0 or @interruption == :canceled {
+    @phase = :finished
+  } else if reason is some(cause) {
+    @phase = :paused(cause)
+  } else {
+    @open(now)  // Less came through than was predicted, so the can is topped up.
+  }
+}
+
+fn Sale.open(edit self, now: Time) {
+  require @remaining() > 0
+
+  @phase = :pouring
+  @switched_at = now
+  @dry_since = now
+  @is_in_air = false
+}
+
+internal fn Sale.receipt(self) -> Receipt? {
+  if @phase is not :finished { return none }
+  delivered_ml = @delivered_ml()
+  Receipt {
+    ordered_ml: @ordered_ml,
+    delivered_ml,
+    charged_ml: min(delivered_ml, @ordered_ml),
+    interruption: @interruption,
+  }
+}

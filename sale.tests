@@ -1,0 +1,76 @@
+const kiosk = Config { racing_period: 30, closing_micros: 1_000, dry_micros: 5_000 }
+
+// A sale of 10 ml that has had 2.5 ml by the time 100.
+fn begun() -> Sale {
+  var sale = start(10, 0)
+  sale.add_water(2_500_000, 100)
+  sale
+}
+
+test "what overflows the order is delivered but not charged for" {
+  var sale = begun()
+  sale.add_water(7_500_000, 200)
+  expect sale.phase == :closing(none)
+
+  sale.add_water(3_000_000, 300)
+  sale.advance(1_199, kiosk)
+  expect sale.receipt() is none
+
+  sale.advance(1_200, kiosk)
+  expect sale.receipt()
+    is some(Receipt { delivered_ml: 13, charged_ml: 10, interruption: none, .. })
+}
+
+test "a paused fill counts what passed as the valve closed, and resumes with the rest" {
+  var sale = begun()
+  sale.interrupt(:requested, 150)
+  sale.add_water(1_000_001, 200)
+  sale.advance(1_150, kiosk)
+  expect sale.phase == :paused(:requested) and not sale.is_receiving(1_150, kiosk)
+
+  expect sale.resume(90_000) and sale.phase == :pouring
+  expect sale.remaining() == 6_499_999
+  expect (sale.delivered_ml(), sale.remaining_ml()) == (3, 7)
+}
+
+test "a fill can resume before the valve has shut" {
+  var sale = begun()
+  expect not sale.resume(120)
+  sale.interrupt(:requested, 150)
+  expect sale.resume(160) and sale.phase == :pouring
+}
+
+test "a can that fills while the valve closes for a pause is finished" {
+  var sale = begun()
+  sale.interrupt(:requested, 150)
+  sale.add_water(7_500_000, 200)
+  expect not sale.resume(300)
+  sale.advance(1_150, kiosk)
+  expect sale.receipt()?.charged_ml == 10
+}
+
+test "a canceled fill is charged for its whole milliliters, and can't come back" {
+  var sale = begun()
+  if each(false, true) {
+    sale.interrupt(:requested, 150)
+    sale.advance(1_150, kiosk)
+  }
+
+  sale.interrupt(:canceled, 2_000)
+  sale.interrupt(:requested, 2_001)
+  expect not sale.resume(2_002)
+  sale.advance(3_000, kiosk)
+  expect sale.receipt() is some(Receipt { charged_ml: 2, interruption: some(:canceled), .. })
+}
+
+test "a fill pauses itself when the water stops, and says whether air came instead" {
+  var sale = begun()
+  reason = each(Interruption.no_water, Interruption.air)
+  if reason is :air { sale.add_air() }
+  sale.advance(5_099, kiosk)
+  expect sale.phase == :pouring
+
+  sale.advance(5_100, kiosk)
+  sale.advance(6_100, kiosk)
+  expect sale.phase == :paused(reason) and sale.remaining() == 7_500_000
+}
