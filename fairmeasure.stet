@@ -1,16 +1,126 @@
 // A driver for a water kiosk with a pulse meter and a slow valve.
+//
+// It touches no hardware and reads no clock. Tell a Dispenser what happened and when, and set the
+// valve to whatever it answers.
 
 pub module
 
 import ./calibration
+import ./config
 import ./curve
+import ./meter { Meter }
+import ./sale
+import ./totals
 import ./units
 
+pub type Time = units.Time
 pub type Period = units.Period
+pub type Order = units.Order
+pub type Nanoliters = units.Nanoliters
 pub type PulseVolume = units.PulseVolume
+pub type Config = config.Config
 pub type Curve = curve.Curve
 pub type TestFill = calibration.TestFill
 pub type CalibrationError = calibration.CalibrationError
+pub type Sale = sale.Sale
+pub type Phase = sale.Phase
+pub type Interruption = sale.Interruption
+pub type Receipt = sale.Receipt
+pub type Totals = totals.Totals
+
+pub type Valve = open | closed
+pub type Refusal = busy | not_paused
+
+Refusal is Shown {
+  fn text(self) -> Text {
+    match self {
+      :busy => "the last fill's receipt hasn't been collected"
+      :not_paused => "there's no paused fill to resume"
+    }
+  }
+}
 
 // Makes a curve from test fills, in any order. Fills at about the same rate are averaged.
 pub fn calibrate(fills: [TestFill]) -> Curve fails CalibrationError { calibration.calibrate(fills) }
+
+// It's unique because a copy would go on counting for the same customer, and give a second receipt.
+pub unique type Dispenser {
+  pub readonly config: Config,
+  pub readonly curve: Curve,
+
+  // The current customer's fill, from `start` until `collect`.
+  pub readonly sale: Sale? = none,
+  pub readonly totals: Totals,
+  meter: Meter,
+}
+
+pub fn Dispenser.new(config: Config, curve: Curve) -> Dispenser {
+  Dispenser { config, curve, totals: totals.empty(), meter: Meter() }
+}
+
+// What the valve should be told now. Each call that can change this also returns it.
+pub fn Dispenser.valve(self) -> Valve {
+  if @sale is some(fill) and fill.phase is :pouring { :open } else { :closed }
+}
+
+// Call this from the meter's interrupt, with the time of the pulse.
+pub fn Dispenser.pulse(edit self, at: Time) -> Valve {
+  match @meter.read(at, @config) {
+    :air => {
+      @totals.add_pulse(:air)
+      if edit @sale is some(fill) { fill.add_air() }
+    }
+    :water(period) => {
+      volume = @curve.pulse_volume(period)
+      if edit @sale is some(fill) and fill.is_receiving(at, @config) {
+        @totals.add_pulse(:sale(volume))
+        fill.add_water(volume, at)
+      } else {
+        @totals.add_pulse(:leakage(volume))
+      }
+    }
+  }
+
+  @tick(at)
+}
+
+// Call this about ten times a second. It's how the driver notices that the pulses have stopped.
+pub fn Dispenser.tick(edit self, now: Time) -> Valve {
+  if edit @sale is some(fill) { fill.advance(now, @config) }
+  @valve()
+}
+
+// Begins a fill. It fails with `busy` until the last one's receipt has been collected.
+pub fn Dispenser.start(edit self, ordered_ml: Order, now: Time) -> Valve fails Refusal {
+  if @sale is not none { fail :busy }
+  @sale = sale.start(ordered_ml, now)
+  @valve()
+}
+
+// Stops the fill until it's resumed. This and `cancel` never fail, so a stop button always works.
+pub fn Dispenser.pause(edit self, now: Time) -> Valve {
+  if edit @sale is some(fill) { fill.interrupt(:requested, now) }
+  @valve()
+}
+
+// Goes on with a fill that was paused, or that paused itself. It fails with `not_paused` if there's
+// no such fill, or if the can filled up as the valve closed.
+pub fn Dispenser.resume(edit self, now: Time) -> Valve fails Refusal {
+  edit fill = @sale else fail :not_paused
+  if not fill.resume(now) { fail :not_paused }
+  @valve()
+}
+
+// Ends the fill short. Its receipt is ready once the valve has shut.
+pub fn Dispenser.cancel(edit self, now: Time) -> Valve {
+  if edit @sale is some(fill) { fill.interrupt(:canceled, now) }
+  @valve()
+}
+
+// Hands over a finished fill's receipt, once, and frees the tap for the next customer.
+pub fn Dispenser.collect(edit self) -> Receipt? {
+  receipt = try (try @sale).receipt()
+  @sale = none
+  @totals.add_receipt(receipt)
+  receipt
+}

@@ -1,0 +1,47 @@
+// The kiosk's books, since the driver was started.
+import ./sale { Receipt }
+import ./units { Nanoliters, PulseVolume, nanoliters_per_ml, plus }
+
+// Where a pulse is booked. Air has no volume to book.
+pub type Account = sale(PulseVolume) | air | leakage(PulseVolume)
+
+pub type Totals {
+  pub readonly pulses: Int = 0,
+  pub readonly sale_pulses: Int = 0,
+  pub readonly air_pulses: Int = 0,
+  pub readonly leak_pulses: Int = 0,
+  pub readonly delivered: Nanoliters = 0,
+  pub readonly leaked: Nanoliters = 0,
+
+  // These count the receipts that have been collected.
+  pub readonly fills: Int = 0,
+  pub readonly interrupted_fills: Int = 0,
+  pub readonly charged_ml: Int = 0,
+}
+  claim @pulses == @sale_pulses + @air_pulses + @leak_pulses
+
+pub fn Totals.delivered_ml(self) -> Int { @delivered / nanoliters_per_ml }
+pub fn Totals.leaked_ml(self) -> Int { @leaked / nanoliters_per_ml }
+
+internal fn empty() -> Totals { Totals {} }
+
+internal fn Totals.add_pulse(edit self, account: Account) {
+  @pulses += 1
+  match account {
+    :sale(volume) => {
+      @sale_pulses += 1
+      @delivered = plus(@delivered, volume)
+    }
+    :air => @air_pulses += 1
+    :leakage(volume) => {
+      @leak_pulses += 1
+      @leaked = plus(@leaked, volume)
+    }
+  }
+}
+
+internal fn Totals.add_receipt(edit self, receipt: Receipt) {
+  @fills += 1
+  if receipt.interruption is not none { @interrupted_fills += 1 }
+  @charged_ml = plus(@charged_ml, receipt.charged_ml)
+}
