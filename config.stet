@@ -6,13 +6,15 @@ pub data Config {
   // little shorter than the period of water at the highest mains pressure.
   racing_period: Period,
 
+  // This many pulses after a race are air too. Air passes for water while the rotor speeds up and
+  // slows down, most of all through a moving valve, so make this enough to cover both. Any that
+  // were really water are a gift to the customer.
+  coasting_pulses: u16,
+
   // The longest that water keeps flowing once the valve is told to close. Pulses in that time
   // belong to the sale, and later ones are leakage.
   closing_micros: Micros,
 
   // A fill pauses itself when the valve has been open this long without a pulse of water.
   dry_micros: Micros = 10_000_000,
-
-  // The rotor is still slowing down after it has raced, so this many more pulses are air too.
-  coasting_pulses: u16 = 4,
 } where racing_period > 0 and closing_micros > 0 and dry_micros > 0

@@ -1,4 +1,9 @@
-const kiosk = Config { racing_period: 30, closing_micros: 1_000, dry_micros: 5_000 }
+const kiosk = Config {
+  racing_period: 30,
+  coasting_pulses: 0,
+  closing_micros: 1_000,
+  dry_micros: 5_000,
+}
 
 // A sale of 10 ml that has had 2.5 ml by the time 100.
 fn begun() -> Sale {
