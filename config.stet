@@ -17,4 +17,8 @@ pub data Config {
 
   // A fill pauses itself when the valve has been open this long without a pulse of water.
   dry_micros: Micros = 10_000_000,
+
+  // The driver aims this many thousandths over each order, free of charge, to cover the meter's
+  // error.
+  overfill_per_mille: u8 = 2,
 } where racing_period > 0 and closing_micros > 0 and dry_micros > 0

@@ -10,10 +10,12 @@ import ./config
 import ./curve
 import ./meter { Meter }
 import ./sale
+import ./shutoff { Shutoff }
 import ./totals
 import ./units
 
 pub type Time = units.Time
+pub type Micros = units.Micros
 pub type Period = units.Period
 pub type Order = units.Order
 pub type Nanoliters = units.Nanoliters
@@ -52,10 +54,11 @@ pub unique type Dispenser {
   pub readonly sale: Sale? = none,
   pub readonly totals: Totals,
   meter: Meter,
+  shutoff: Shutoff,
 }
 
 pub fn Dispenser.new(config: Config, curve: Curve) -> Dispenser {
-  Dispenser { config, curve, totals: totals.empty(), meter: Meter() }
+  Dispenser { config, curve, totals: totals.empty(), meter: Meter(), shutoff: Shutoff() }
 }
 
 // What the valve should be told now. Each call that can change this also returns it.
@@ -63,18 +66,22 @@ pub fn Dispenser.valve(self) -> Valve {
   if @sale is some(fill) and fill.phase is :pouring { :open } else { :closed }
 }
 
+// How long before a can would be full the driver has learned to close the valve. It starts at 0.
+pub fn Dispenser.lead_micros(self) -> Micros { @shutoff.lead }
+
 // Call this from the meter's interrupt, with the time of the pulse.
 pub fn Dispenser.pulse(edit self, at: Time) -> Valve {
   match @meter.read(at, @config) {
     :air => {
       @totals.add_pulse(:air)
       if edit @sale is some(fill) { fill.add_air() }
+      @shutoff.drop_trial()
     }
     :water(period) => {
       volume = @curve.pulse_volume(period)
       if edit @sale is some(fill) and fill.is_receiving(at, @config) {
         @totals.add_pulse(:sale(volume))
-        fill.add_water(volume, at)
+        pour(edit fill, edit @shutoff, period, volume, at, @config)
       } else {
         @totals.add_pulse(:leakage(volume))
       }
@@ -84,8 +91,27 @@ pub fn Dispenser.pulse(edit self, at: Time) -> Valve {
   @tick(at)
 }
 
+// Adds a pulse to the can, and closes the valve if the water that's on its way will do the rest.
+fn pour(
+  edit fill: Sale,
+  edit shutoff: Shutoff,
+  period: Period,
+  volume: PulseVolume,
+  at: Time,
+  config: Config,
+) {
+  shutoff.observe(period, volume, at)
+  was_open = fill.phase is :pouring
+  open_micros = at - fill.switched_at
+  overfill = fill.ordered_ml * config.overfill_per_mille * (units.nanoliters_per_ml / 1_000)
+  wanted = max(fill.remaining() + overfill - volume, 0)
+  fill.add_water(volume, at, is_enough: shutoff.will_deliver(wanted, volume, open_micros))
+  if was_open and fill.phase is not :pouring { shutoff.begin_trial(volume, open_micros, at) }
+}
+
 // Call this about ten times a second. It's how the driver notices that the pulses have stopped.
 pub fn Dispenser.tick(edit self, now: Time) -> Valve {
+  @shutoff.advance(now, @config)
   if edit @sale is some(fill) { fill.advance(now, @config) }
   @valve()
 }
@@ -108,6 +134,7 @@ pub fn Dispenser.pause(edit self, now: Time) -> Valve {
 pub fn Dispenser.resume(edit self, now: Time) -> Valve fails Refusal {
   edit fill = @sale else fail :not_paused
   if not fill.resume(now) { fail :not_paused }
+  @shutoff.drop_trial()
   @valve()
 }
 

@@ -66,13 +66,15 @@ internal fn Sale.is_receiving(self, at: Time, config: Config) -> Bool {
   }
 }
 
-internal fn Sale.add_water(edit self, volume: PulseVolume, at: Time) {
+// Adds a pulse to the can. The valve closes if the can is full, or if `is_enough` predicts that it
+// will be. A wrong prediction only costs a top-up, so none of the rules depends on it.
+internal fn Sale.add_water(edit self, volume: PulseVolume, at: Time, is_enough: Bool = false) {
   require @phase is :pouring | :closing(_)
 
   @poured = plus(@poured, volume)
   @dry_since = at
   @is_in_air = false
-  if @phase is :pouring and @poured >= @ordered_ml * nanoliters_per_ml {
+  if @phase is :pouring and (is_enough or @poured >= @ordered_ml * nanoliters_per_ml) {
     @phase = :closing(none)
     @switched_at = at
   }

@@ -33,3 +33,39 @@ test "a main that's dry or full of air pauses the fill" {
   expect kiosk.fill(edit driver, 5_000) is none
   expect driver.sale?.phase == :paused(reason) and kiosk.can_ml == 0.0
 }
+
+// Returns the milliliters that the meter counted beyond the order.
+fn Kiosk.overfill(edit self, edit driver: Dispenser, ordered_ml: Order) -> Int {
+  (@fill(edit driver, ordered_ml) else panic("the fill paused")).delivered_ml - ordered_ml
+}
+
+test "one can teaches the driver when to close, for other pressures too" {
+  var kiosk = Kiosk(:water(20.0)), driver = uncalibrated()
+  expect kiosk.overfill(edit driver, 5_000) > 380
+
+  kiosk.supply = :water(each(4.0, 12.0, 35.0))
+  expect 0 <= kiosk.overfill(edit driver, 5_000) < 110
+  for _ in 0..10 { _ = kiosk.overfill(edit driver, 5_000) }
+  expect 0 <= kiosk.overfill(edit driver, 5_000) < 30
+}
+
+test "a can is topped up when the valve closes sooner than it used to" {
+  var kiosk = Kiosk(:water(20.0)), driver = uncalibrated()
+  _ = kiosk.overfill(edit driver, 5_000)
+  kiosk.valve_travel_seconds = 0.3
+  _ = driver.start(5_000, kiosk.now)
+  while driver.valve() is :open { kiosk.run(edit driver, 100ms) }
+  kiosk.run(edit driver, 2s)
+  expect (driver.sale?.remaining_ml() else 0) > 150
+
+  receipt = kiosk.finish(edit driver) else panic("the fill paused")
+  expect 5_000 <= receipt.delivered_ml < 5_100 and receipt.interruption is none
+}
+
+test "a cup that's smaller than the valve's overrun is filled, and not flooded" {
+  var kiosk = Kiosk(:water(20.0)), driver = uncalibrated()
+  _ = kiosk.overfill(edit driver, 5_000)
+  lead = driver.lead_micros()
+  expect 0 <= kiosk.overfill(edit driver, each(1, 100, 250)) < 60
+  expect driver.lead_micros() == lead
+}

@@ -1,0 +1,64 @@
+const kiosk = Config { racing_period: 3_000, coasting_pulses: 0, closing_micros: 1_000_000 }
+const pulse = 2_000_000
+const long_open = 60_000_000
+
+// Closes on a flow of a pulse every 10 ms, which then goes on for `pulses` more.
+fn Shutoff.close(edit self, pulses: Int, open_micros: Int = long_open, is_disturbed: Bool = false) {
+  @observe(10_000, pulse, 0)
+  @begin_trial(pulse, open_micros, 0)
+  for n in 1..=pulses { @observe(10_000, pulse, n * 10_000) }
+  if is_disturbed { @drop_trial() }
+  @advance(kiosk.closing_micros, kiosk)
+}
+
+// Its lag is 320 ms, and its lead is an eighth less.
+fn taught_once() -> Shutoff {
+  var shutoff = Shutoff()
+  shutoff.close(32)
+  shutoff
+}
+
+test "nothing is predicted before the first closing" {
+  var shutoff = Shutoff()
+  shutoff.observe(10_000, pulse, 0)
+  expect not shutoff.will_deliver(1, pulse, long_open)
+}
+
+test "the prediction follows the flow" {
+  var shutoff = taught_once()
+  expect shutoff.lead == 280_000
+
+  (period, pulses) = each((10_000, 28), (4_000, 70), (70_000, 4))
+  shutoff.observe(period, pulse, 0)
+  expect shutoff.will_deliver(pulses * pulse, pulse, long_open)
+  expect not shutoff.will_deliver(pulses * pulse + 1, pulse, long_open)
+}
+
+test "less is expected of a valve that has only just opened" {
+  expect taught_once().will_deliver(5 * pulse, pulse, 100_000)
+  expect not taught_once().will_deliver(5 * pulse + 1, pulse, 100_000)
+}
+
+test "the lead comes close to a steady valve's lag, and follows it as it changes" {
+  var shutoff = taught_once()
+  pulses = each(10, 32, 80)
+  for _ in 0..40 { shutoff.close(pulses) }
+  expect 0 <= pulses * 10_000 - shutoff.lead < 1_000
+}
+
+test "an erratic valve is closed in time for its quickest closings" {
+  var shutoff = Shutoff()
+  for n in 0..40 {
+    shutoff.close(if n % 2 == 0 { 30 } else { 40 })
+  }
+
+  expect 200_000 < shutoff.lead <= 300_000
+}
+
+test "a jam, a brief opening and a disturbed closing teach nothing" {
+  var shutoff = taught_once()
+  shutoff.close(99)
+  shutoff.close(5, open_micros: 200_000)
+  shutoff.close(5, is_disturbed: true)
+  expect shutoff.lead == 280_000
+}
