@@ -61,6 +61,13 @@ pub fn Dispenser.new(config: Config, curve: Curve) -> Dispenser {
   Dispenser { config, curve, totals: totals.empty(), meter: Meter(), shutoff: Shutoff() }
 }
 
+// Changes the curve, and keeps the totals and what was learned of the valve. It fails with `busy`
+// during a sale, so that each can is measured by one curve.
+pub fn Dispenser.set_curve(edit self, curve: Curve) fails Refusal {
+  if @sale is not none { fail :busy }
+  @curve = curve
+}
+
 // What the valve should be told now. Each call that can change this also returns it.
 pub fn Dispenser.valve(self) -> Valve {
   if @sale is some(fill) and fill.phase is :pouring { :open } else { :closed }
@@ -74,7 +81,7 @@ pub fn Dispenser.pulse(edit self, at: Time) -> Valve {
   match @meter.read(at, @config) {
     :air => {
       @totals.add_pulse(:air)
-      if edit @sale is some(fill) { fill.add_air() }
+      if edit @sale is some(fill) and fill.is_receiving(at, @config) { fill.add_air() }
       @shutoff.drop_trial()
     }
     :water(period) => {
@@ -105,7 +112,7 @@ fn pour(
   open_micros = at - fill.switched_at
   overfill = fill.ordered_ml * config.overfill_per_mille * (units.nanoliters_per_ml / 1_000)
   wanted = max(fill.remaining() + overfill - volume, 0)
-  fill.add_water(volume, at, is_enough: shutoff.will_deliver(wanted, volume, open_micros))
+  fill.add_water(period, volume, at, is_enough: shutoff.will_deliver(wanted, volume, open_micros))
   if was_open and fill.phase is not :pouring { shutoff.begin_trial(volume, open_micros, at) }
 }
 

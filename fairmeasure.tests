@@ -83,3 +83,12 @@ test "the buttons do nothing when there's no customer" {
   expect tap.pause(0) == :closed and tap.cancel(0) == :closed and tap.collect() is none
   expect tap.resume(0) fails :not_paused
 }
+
+test "the curve can change between sales, but not during one" {
+  var tap = kiosk(), now: Time = 0
+  tap.set_curve(Curve.flat(5_000_000))
+  _ = tap.start(100, now)
+  expect tap.set_curve(Curve.flat(9_000_000)) fails :busy
+  _ = tap.pulses(10, 10 * ms, edit now)
+  expect tap.sale?.remaining_ml() == 50
+}

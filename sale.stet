@@ -1,6 +1,7 @@
 // One customer's fill, from the order to the receipt.
+import ./calibration { TestFill }
 import ./config { Config }
-import ./units { Nanoliters, Order, PulseVolume, Time, nanoliters_per_ml, plus }
+import ./units { Nanoliters, Order, Period, PulseVolume, Time, nanoliters_per_ml, plus }
 
 // Why a fill stopped before its end. Any but `canceled` leaves it paused.
 pub type Interruption = requested | no_water | air | canceled
@@ -23,6 +24,12 @@ pub type Sale {
   // When water was last seen or the valve was opened, and whether air has been seen since.
   dry_since: Time,
   is_in_air: Bool = false,
+
+  pub readonly water_pulses: Int = 0,
+  pub readonly air_pulses: Int = 0,
+
+  // The sum of the water pulses' periods, leaving out the rest before each opening.
+  flow_micros: Int = 0,
 }
   // The valve is never open, or waiting to open again, for a can that's full.
   claim if @phase is :pouring | :paused(_) { @poured < @ordered_ml * 1_000_000 }
@@ -38,9 +45,19 @@ pub type Receipt {
   pub readonly delivered_ml: Int,
   pub readonly charged_ml: Int,
   pub readonly interruption: Interruption?,
+  pub readonly water_pulses: Int,
+  pub readonly air_pulses: Int,
+  flow_micros: Int,
 }
   claim 0 <= @charged_ml <= @ordered_ml and @charged_ml <= @delivered_ml
   claim @delivered_ml >= @ordered_ml or @interruption == :canceled
+
+// Makes this fill a test fill, given what was really in the can. Returns none if it was interrupted
+// or had air in it, since the pulses that were counted may then not be those that filled the can.
+pub fn Receipt.as_test_fill(self, measured_ml: Int) -> TestFill? {
+  if @interruption is not none or @air_pulses > 0 { return none }
+  TestFill { pulses: @water_pulses, micros: @flow_micros, measured_ml }
+}
 
 // The water that's still owed.
 pub fn Sale.remaining(self) -> Nanoliters {
@@ -68,10 +85,18 @@ internal fn Sale.is_receiving(self, at: Time, config: Config) -> Bool {
 
 // Adds a pulse to the can. The valve closes if the can is full, or if `is_enough` predicts that it
 // will be. A wrong prediction only costs a top-up, so none of the rules depends on it.
-internal fn Sale.add_water(edit self, volume: PulseVolume, at: Time, is_enough: Bool = false) {
+internal fn Sale.add_water(
+  edit self,
+  period: Period,
+  volume: PulseVolume,
+  at: Time,
+  is_enough: Bool = false,
+) {
   require @phase is :pouring | :closing(_)
 
   @poured = plus(@poured, volume)
+  @water_pulses += 1
+  @flow_micros = plus(@flow_micros, (at - @dry_since).clamp(0, period))
   @dry_since = at
   @is_in_air = false
   if @phase is :pouring and (is_enough or @poured >= @ordered_ml * nanoliters_per_ml) {
@@ -80,7 +105,10 @@ internal fn Sale.add_water(edit self, volume: PulseVolume, at: Time, is_enough: 
   }
 }
 
-internal fn Sale.add_air(edit self) { @is_in_air = true }
+internal fn Sale.add_air(edit self) {
+  @air_pulses += 1
+  @is_in_air = true
+}
 
 // Stops the fill. If the valve is already closing, this keeps it from opening again for a top-up.
 internal fn Sale.interrupt(edit self, reason: Interruption, now: Time) {
@@ -147,5 +175,8 @@ internal fn Sale.receipt(self) -> Receipt? {
     delivered_ml,
     charged_ml: min(delivered_ml, @ordered_ml),
     interruption: @interruption,
+    water_pulses: @water_pulses,
+    air_pulses: @air_pulses,
+    flow_micros: @flow_micros,
   }
 }

@@ -8,16 +8,16 @@ const kiosk = Config {
 // A sale of 10 ml that has had 2.5 ml by the time 100.
 fn begun() -> Sale {
   var sale = start(10, 0)
-  sale.add_water(2_500_000, 100)
+  sale.add_water(100, 2_500_000, 100)
   sale
 }
 
 test "what overflows the order is delivered but not charged for" {
   var sale = begun()
-  sale.add_water(7_500_000, 200)
+  sale.add_water(100, 7_500_000, 200)
   expect sale.phase == :closing(none)
 
-  sale.add_water(3_000_000, 300)
+  sale.add_water(100, 3_000_000, 300)
   sale.advance(1_199, kiosk)
   expect sale.receipt() is none
 
@@ -29,7 +29,7 @@ test "what overflows the order is delivered but not charged for" {
 test "a paused fill counts what passed as the valve closed, and resumes with the rest" {
   var sale = begun()
   sale.interrupt(:requested, 150)
-  sale.add_water(1_000_001, 200)
+  sale.add_water(100, 1_000_001, 200)
   sale.advance(1_150, kiosk)
   expect sale.phase == :paused(:requested) and not sale.is_receiving(1_150, kiosk)
 
@@ -48,7 +48,7 @@ test "a fill can resume before the valve has shut" {
 test "a can that fills while the valve closes for a pause is finished" {
   var sale = begun()
   sale.interrupt(:requested, 150)
-  sale.add_water(7_500_000, 200)
+  sale.add_water(100, 7_500_000, 200)
   expect not sale.resume(300)
   sale.advance(1_150, kiosk)
   expect sale.receipt()?.charged_ml == 10
@@ -78,4 +78,28 @@ test "a fill pauses itself when the water stops, and says whether air came inste
   sale.advance(5_100, kiosk)
   sale.advance(6_100, kiosk)
   expect sale.phase == :paused(reason) and sale.remaining() == 7_500_000
+}
+
+test "a test fill has the pulses and the time that water flowed, without the wait for a top-up" {
+  var sale = start(6, 1_000)
+  sale.add_water(900_000, 2_000_000, 1_300)
+  sale.add_water(100, 2_000_000, 1_400, is_enough: true)
+  sale.advance(2_400, kiosk)
+  sale.add_water(1_200, 2_000_000, 2_600)
+  sale.advance(3_600, kiosk)
+  expect sale.receipt()?.as_test_fill(7) == TestFill { pulses: 3, micros: 600, measured_ml: 7 }
+}
+
+test "a fill with air or a pause in it isn't a test fill" {
+  var sale = begun()
+  if each(false, true) {
+    sale.add_air()
+  } else {
+    sale.interrupt(:requested, 150)
+    expect sale.resume(160)
+  }
+
+  sale.add_water(100, 7_500_000, 200)
+  sale.advance(1_200, kiosk)
+  expect sale.receipt() is some(receipt) and receipt.as_test_fill(10) is none
 }

@@ -1,4 +1,4 @@
-import ./fairmeasure { Interruption }
+import ./fairmeasure { Interruption, calibrate }
 
 fn uncalibrated() -> Dispenser { Dispenser(config, data_sheet_curve()) }
 
@@ -68,4 +68,50 @@ test "a cup that's smaller than the valve's overrun is filled, and not flooded" 
   lead = driver.lead_micros()
   expect 0 <= kiosk.overfill(edit driver, each(1, 100, 250)) < 60
   expect driver.lead_micros() == lead
+}
+
+// A driver that has had a test fill at each of five rates. They're full cans, since in a small one
+// the valve's ramps blur the rate.
+fn calibrated(edit kiosk: Kiosk) -> Dispenser {
+  var driver = uncalibrated()
+  supply = kiosk.supply
+  fills = [1.5, 4.0, 10.0, 22.0, 38.0].map(flow => {
+    kiosk.supply = :water(flow)
+    receipt = kiosk.fill(edit driver, 20_000) else panic("the fill paused")
+    measured_ml = kiosk.can_ml.round().to_int() else panic("the can holds no number")
+    receipt.as_test_fill(measured_ml) else panic("the fill was disturbed")
+  })
+
+  driver.set_curve(calibrate(fills))
+  kiosk.supply = supply
+  driver
+}
+
+test "after calibration, a can really gets its measure at rates that weren't tested" {
+  var kiosk = Kiosk(:water(each(2.0, 6.0, 15.0, 30.0)))
+  var driver = calibrated(edit kiosk)
+  receipt = kiosk.fill(edit driver, 20_000) else panic("the fill paused")
+  expect 20_000.0 <= kiosk.can_ml < 20_100.0
+  expect (F64(receipt.delivered_ml) - kiosk.can_ml).abs() < 30.0
+}
+
+test "air anywhere in a fill doesn't leave the can short" {
+  var kiosk = Kiosk(:water(20.0))
+  var driver = calibrated(edit kiosk)
+  _ = driver.start(5_000, kiosk.now)
+  kiosk.can_ml = 0.0
+
+  // The valve opens until 1.7 s, and closes from about 14.5 s. The longest air outlasts dry_micros.
+  air_starts = each(0s, 500ms, 7s, 14s, 15s)
+  kiosk.run(edit driver, air_starts)
+  kiosk.supply = :air
+  kiosk.run(edit driver, each(300ms, 4s, 20s))
+  kiosk.supply = :water(20.0)
+  if driver.sale?.phase == :paused(:air) { _ = driver.resume(kiosk.now) }
+
+  expect kiosk.finish(edit driver)?.charged_ml == 5_000
+
+  // Air that takes the very end of a fill leaves the valve wide open with little left to pour. So
+  // the can may get the valve's whole overrun of 400 ml, on top of 106 ml of coasting.
+  expect 5_000.0 <= kiosk.can_ml < if air_starts == 15s { 5_520.0 } else { 5_250.0 }
 }
