@@ -11,5 +11,5 @@
 3. Every pulse belongs to exactly one of a sale, air or leakage.
 4. My paused fill resumes with exactly its remaining amount.
 5. My fill doesn't end until the meter has counted my full measure, unless it's canceled.
-6. The valve is open only while a customer is still owed water.
+6. The valve is open only during a sale, and never once the can has its order and the small overfill.
 7. The interrupt uses only integers, and never allocates or loops without end.

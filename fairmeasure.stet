@@ -88,7 +88,7 @@ pub fn Dispenser.pulse(edit self, at: Time) -> Valve {
       volume = @curve.pulse_volume(period)
       if edit @sale is some(fill) and fill.is_receiving(at, @config) {
         @totals.add_pulse(:sale(volume))
-        pour(edit fill, edit @shutoff, period, volume, at, @config)
+        pour(edit fill, edit @shutoff, period, volume, at)
       } else {
         @totals.add_pulse(:leakage(volume))
       }
@@ -99,19 +99,11 @@ pub fn Dispenser.pulse(edit self, at: Time) -> Valve {
 }
 
 // Adds a pulse to the can, and closes the valve if the water that's on its way will do the rest.
-fn pour(
-  edit fill: Sale,
-  edit shutoff: Shutoff,
-  period: Period,
-  volume: PulseVolume,
-  at: Time,
-  config: Config,
-) {
+fn pour(edit fill: Sale, edit shutoff: Shutoff, period: Period, volume: PulseVolume, at: Time) {
   shutoff.observe(period, volume, at)
   was_open = fill.phase is :pouring
   open_micros = at - fill.switched_at
-  overfill = fill.ordered_ml * config.overfill_per_mille * (units.nanoliters_per_ml / 1_000)
-  wanted = max(fill.remaining() + overfill - volume, 0)
+  wanted = max(fill.target - units.plus(fill.poured, volume), 0)
   fill.add_water(period, volume, at, is_enough: shutoff.will_deliver(wanted, volume, open_micros))
   if was_open and fill.phase is not :pouring { shutoff.begin_trial(volume, open_micros, at) }
 }
@@ -126,7 +118,7 @@ pub fn Dispenser.tick(edit self, now: Time) -> Valve {
 // Begins a fill. It fails with `busy` until the last one's receipt has been collected.
 pub fn Dispenser.start(edit self, ordered_ml: Order, now: Time) -> Valve fails Refusal {
   if @sale is not none { fail :busy }
-  @sale = sale.start(ordered_ml, now)
+  @sale = sale.start(ordered_ml, now, @config)
   @valve()
 }
 

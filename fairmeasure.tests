@@ -2,7 +2,13 @@ const ms = 1_000
 
 // Each pulse is 2 ml.
 fn kiosk() -> Dispenser {
-  config = Config { racing_period: 3 * ms, closing_micros: 1_000 * ms, coasting_pulses: 1 }
+  config = Config {
+    racing_period: 3 * ms,
+    closing_micros: 1_000 * ms,
+    coasting_pulses: 1,
+    overfill_per_mille: 0,
+  }
+
   Dispenser(config, Curve.flat(2_000_000))
 }
 

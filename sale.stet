@@ -12,6 +12,9 @@ pub type Phase = pouring | closing(Interruption?) | paused(Interruption) | finis
 
 pub type Sale {
   pub readonly ordered_ml: Order,
+
+  // The order, and a little more to cover the meter's error.
+  pub readonly target: Nanoliters,
   pub readonly poured: Nanoliters = 0,
   pub readonly phase: Phase = :pouring,
 
@@ -31,8 +34,10 @@ pub type Sale {
   // The sum of the water pulses' periods, leaving out the rest before each opening.
   flow_micros: Int = 0,
 }
-  // The valve is never open, or waiting to open again, for a can that's full.
-  claim if @phase is :pouring | :paused(_) { @poured < @ordered_ml * 1_000_000 }
+  // The valve is never open for a can that has reached its target, and a full can is never paused.
+  claim if @phase is :pouring { @poured < @target }
+  claim if @phase is :paused(_) { @poured < @ordered_ml * 1_000_000 }
+  claim @target >= @ordered_ml * 1_000_000
 
   // Only canceling ends a fill short.
   claim if @phase is :finished {
@@ -70,8 +75,9 @@ pub fn Sale.remaining(self) -> Nanoliters {
 pub fn Sale.delivered_ml(self) -> Int { @poured / nanoliters_per_ml }
 pub fn Sale.remaining_ml(self) -> Int { max(@ordered_ml - @delivered_ml(), 0) }
 
-internal fn start(ordered_ml: Order, now: Time) -> Sale {
-  Sale { ordered_ml, switched_at: now, dry_since: now }
+internal fn start(ordered_ml: Order, now: Time, config: Config) -> Sale {
+  target = ordered_ml * (1_000 + Int(config.overfill_per_mille)) * (nanoliters_per_ml / 1_000)
+  Sale { ordered_ml, target, switched_at: now, dry_since: now }
 }
 
 // Whether water that passes the meter at this time goes into the customer's can.
@@ -83,8 +89,8 @@ internal fn Sale.is_receiving(self, at: Time, config: Config) -> Bool {
   }
 }
 
-// Adds a pulse to the can. The valve closes if the can is full, or if `is_enough` predicts that it
-// will be. A wrong prediction only costs a top-up, so none of the rules depends on it.
+// Adds a pulse to the can. The valve closes at the target, or if `is_enough` predicts that it will
+// be reached. A wrong prediction only costs a top-up, so none of the rules depends on it.
 internal fn Sale.add_water(
   edit self,
   period: Period,
@@ -99,7 +105,7 @@ internal fn Sale.add_water(
   @flow_micros = plus(@flow_micros, (at - @dry_since).clamp(0, period))
   @dry_since = at
   @is_in_air = false
-  if @phase is :pouring and (is_enough or @poured >= @ordered_ml * nanoliters_per_ml) {
+  if @phase is :pouring and (is_enough or @poured >= @target) {
     @phase = :closing(none)
     @switched_at = at
   }
@@ -112,19 +118,21 @@ internal fn Sale.add_air(edit self) {
 
 // Stops the fill. If the valve is already closing, this keeps it from opening again for a top-up.
 internal fn Sale.interrupt(edit self, reason: Interruption, now: Time) {
-  if @remaining() == 0 or @interruption == :canceled { return }
+  if @interruption == :canceled { return }
 
+  // Once the can has its order, stopping it doesn't count as an interruption.
+  cause = if @remaining() > 0 { some(reason) } else { none }
   match @phase {
     :pouring => {
-      @phase = :closing(reason)
+      @phase = :closing(cause)
       @switched_at = now
     }
-    :closing(_) => @phase = :closing(reason)
+    :closing(_) => @phase = :closing(cause)
     :paused(_) => @phase = if reason is :canceled { :finished } else { :paused(reason) }
     :finished => return
   }
 
-  @interruption = reason
+  if cause is not none { @interruption = cause }
 }
 
 // Opens the valve again, even if it hasn't finished closing. Returns false if the fill isn't

@@ -3,11 +3,12 @@ const kiosk = Config {
   coasting_pulses: 0,
   closing_micros: 1_000,
   dry_micros: 5_000,
+  overfill_per_mille: 0,
 }
 
 // A sale of 10 ml that has had 2.5 ml by the time 100.
 fn begun() -> Sale {
-  var sale = start(10, 0)
+  var sale = start(10, 0, kiosk)
   sale.add_water(100, 2_500_000, 100)
   sale
 }
@@ -81,7 +82,7 @@ test "a fill pauses itself when the water stops, and says whether air came inste
 }
 
 test "a test fill has the pulses and the time that water flowed, without the wait for a top-up" {
-  var sale = start(6, 1_000)
+  var sale = start(6, 1_000, kiosk)
   sale.add_water(900_000, 2_000_000, 1_300)
   sale.add_water(100, 2_000_000, 1_400, is_enough: true)
   sale.advance(2_400, kiosk)
@@ -102,4 +103,15 @@ test "a fill with air or a pause in it isn't a test fill" {
   sale.add_water(100, 7_500_000, 200)
   sale.advance(1_200, kiosk)
   expect sale.receipt() is some(receipt) and receipt.as_test_fill(10) is none
+}
+
+test "the valve stays open for the overfill, but stopping it then isn't an interruption" {
+  var sale = start(10, 0, Config { ..kiosk, overfill_per_mille: 100 })
+  sale.add_water(100, 10_999_999, 100)
+  expect sale.phase == :pouring and sale.remaining() == 0
+
+  if each(false, true) { sale.add_water(100, 1, 200) } else { sale.interrupt(:requested, 200) }
+  expect sale.phase == :closing(none)
+  sale.advance(1_200, kiosk)
+  expect sale.receipt() is some(Receipt { charged_ml: 10, interruption: none, .. })
 }

@@ -115,3 +115,8 @@ test "air anywhere in a fill doesn't leave the can short" {
   // the can may get the valve's whole overrun of 400 ml, on top of 106 ml of coasting.
   expect 5_000.0 <= kiosk.can_ml < if air_starts == 15s { 5_520.0 } else { 5_250.0 }
 }
+
+test "a trickle gets its overfill, though the valve's overrun is less than that" {
+  var kiosk = Kiosk(:water(1.0)), driver = uncalibrated()
+  expect kiosk.overfill(edit driver, 20_000) >= 40
+}
