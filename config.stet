@@ -21,4 +21,8 @@ pub data Config {
   // The driver aims this many thousandths over each order, free of charge, to cover the meter's
   // error.
   overfill_per_mille: u8 = 2,
+
+  // A leak is reported once more than this has passed the shut valve since a can last got water. So
+  // a stray pulse from a knock in the pipes is booked as leakage, but raises no alarm.
+  leak_alarm_ml: u32 = 50,
 } where racing_period > 0 and closing_micros > 0 and dry_micros > 0

@@ -80,17 +80,17 @@ pub fn Dispenser.lead_micros(self) -> Micros { @shutoff.lead }
 pub fn Dispenser.pulse(edit self, at: Time) -> Valve {
   match @meter.read(at, @config) {
     :air => {
-      @totals.add_pulse(:air)
+      @totals.add_pulse(:air, @config)
       if edit @sale is some(fill) and fill.is_receiving(at, @config) { fill.add_air() }
       @shutoff.drop_trial()
     }
     :water(period) => {
       volume = @curve.pulse_volume(period)
       if edit @sale is some(fill) and fill.is_receiving(at, @config) {
-        @totals.add_pulse(:sale(volume))
+        @totals.add_pulse(:sale(volume), @config)
         pour(edit fill, edit @shutoff, period, volume, at)
       } else {
-        @totals.add_pulse(:leakage(volume))
+        @totals.add_pulse(:leakage(volume), @config)
       }
     }
   }

@@ -98,3 +98,20 @@ test "the curve can change between sales, but not during one" {
   _ = tap.pulses(10, 10 * ms, edit now)
   expect tap.sale?.remaining_ml() == 50
 }
+
+test "the leak alarm comes on once for each spell, and goes off when a can gets water" {
+  var tap = kiosk(), now: Time = 0
+  for spell in 1..=2 {
+    _ = tap.pulses(25, 500 * ms, edit now)
+    expect not tap.totals.is_leaking
+    _ = tap.pulses(1, 500 * ms, edit now)
+    expect tap.totals.is_leaking
+    _ = tap.pulses(100, 500 * ms, edit now)
+    expect tap.totals.leaks == spell
+
+    _ = tap.start(2, now)
+    _ = tap.pulses(1, 10 * ms, edit now)
+    _ = tap.wait_for_valve(edit now)
+    expect tap.collect() is not none and not tap.totals.is_leaking
+  }
+}

@@ -120,3 +120,18 @@ test "a trickle gets its overfill, though the valve's overrun is less than that"
   var kiosk = Kiosk(:water(1.0)), driver = uncalibrated()
   expect kiosk.overfill(edit driver, 20_000) >= 40
 }
+
+test "a valve that drips or jams open still ends the sale, and the rest is a leak" {
+  var kiosk = Kiosk(:water(20.0))
+  var driver = calibrated(edit kiosk)
+  lead = driver.lead_micros()
+  kiosk.valve_leak = each(0.1, 1.0)
+  expect kiosk.fill(edit driver, 5_000)?.charged_ml == 5_000
+  if kiosk.valve_leak == 1.0 { expect driver.lead_micros() == lead }
+
+  leaked_before = driver.totals.leaked_ml()
+  kiosk.can_ml = 0.0
+  kiosk.run(edit driver, 1m)
+  expect driver.totals.is_leaking and driver.totals.leaks == 1
+  expect 0.99 < F64(driver.totals.leaked_ml() - leaked_before) / kiosk.can_ml < 1.01
+}

@@ -1,4 +1,5 @@
 // The kiosk's books, since the driver was started.
+import ./config { Config }
 import ./sale { Receipt }
 import ./units { Nanoliters, PulseVolume, nanoliters_per_ml, plus }
 
@@ -13,6 +14,11 @@ pub type Totals {
   pub readonly delivered: Nanoliters = 0,
   pub readonly leaked: Nanoliters = 0,
 
+  // Whether the leak alarm is on, and how many times it has come on.
+  pub readonly is_leaking: Bool = false,
+  pub readonly leaks: Int = 0,
+  leaked_before_last_sale: Nanoliters = 0,
+
   // These count the receipts that have been collected.
   pub readonly fills: Int = 0,
   pub readonly interrupted_fills: Int = 0,
@@ -25,17 +31,24 @@ pub fn Totals.leaked_ml(self) -> Int { @leaked / nanoliters_per_ml }
 
 internal fn empty() -> Totals { Totals {} }
 
-internal fn Totals.add_pulse(edit self, account: Account) {
+internal fn Totals.add_pulse(edit self, account: Account, config: Config) {
   @pulses += 1
   match account {
     :sale(volume) => {
       @sale_pulses += 1
       @delivered = plus(@delivered, volume)
+      @leaked_before_last_sale = @leaked
+      @is_leaking = false
     }
     :air => @air_pulses += 1
     :leakage(volume) => {
       @leak_pulses += 1
       @leaked = plus(@leaked, volume)
+      tolerance = Int(config.leak_alarm_ml) * nanoliters_per_ml
+      if not @is_leaking and @leaked - @leaked_before_last_sale > tolerance {
+        @is_leaking = true
+        @leaks += 1
+      }
     }
   }
 }
