@@ -1,0 +1,147 @@
+// Runs the driver beside a plain model that's written from the rules in NOTES.md. The model keeps a
+// list of the pulses and works every figure out from that. It only watches the valve, and doesn't
+// predict when the driver will close it early.
+import fairmeasure { Config, Curve, Dispenser, Valve }
+
+const ms = 1_000
+const pulse_nl = 2_300_001  // Not a whole number of milliliters, so that rounding shows.
+
+const config = Config {
+  racing_period: 3 * ms,
+  coasting_pulses: 2,
+  closing_micros: 200_000,
+  dry_micros: 900_000,
+  overfill_per_mille: 100,
+}
+
+table Gap | micros: Int {
+  instant | 0
+  racing  | 2_999
+  fast    | 3_000
+  steady  | 20_000
+  closing | 200_000
+  long    | 900_000
+}
+
+type Count = Int where 1 <= it <= 30
+type SmallOrder = Int where 1 <= it <= 120
+type Step = pulses(Gap, Count) | wait(Gap) | start(SmallOrder) | pause | resume | cancel | collect
+type Booking = sale(Int) | air | leakage
+
+type Model {
+  now: Int = 0,
+  times: List<Int> = [],
+  bookings: List<Booking> = [],
+  valve: Valve = :closed,
+  closed_at: Int? = none,
+  customer: Int = 0,
+  order: Int? = none,
+  is_held: Bool = false,
+  is_canceled: Bool = false,
+}
+
+fn Model.book_pulse(edit self) {
+  @times.push(@now)
+  recent = @times.last_items(Int(config.coasting_pulses) + 2)
+  has_raced = any i in 1..recent.size { recent[i] - recent[i - 1] < config.racing_period }
+  is_closing = @closed_at is some(at) and @now < at + config.closing_micros
+  @bookings.push(
+    if has_raced {
+      :air
+    } else if @valve is :open or is_closing {
+      :sale(@customer)
+    } else {
+      :leakage
+    }
+  )
+}
+
+fn Model.can_nl(self) -> Int {
+  pulse_nl * @bookings.count(booking => booking == :sale(@customer))
+}
+
+fn Model.see(edit self, valve: Valve, driver: Dispenser) {
+  if @valve is :open and valve is :closed { @closed_at = @now }
+  @valve = valve
+  expect driver.valve() == valve
+
+  if valve is :open {
+    expect @order is some(ml) and @can_nl() < ml * 1_100_000
+    expect not @is_held and not @is_canceled
+  }
+
+  expect driver.sale?.remaining() == @order.map(ml => max(ml * 1_000_000 - @can_nl(), 0))
+  expect driver.totals.air_pulses == @bookings.count(booking => booking is :air)
+  expect driver.totals.leaked == pulse_nl * @bookings.count(booking => booking is :leakage)
+  expect driver.totals.delivered == pulse_nl * @bookings.count(booking => booking is :sale(_))
+}
+
+fn Model.step(edit self, edit driver: Dispenser, step: Step) {
+  match step {
+    :pulses(gap, count) => for _ in 0..count {
+      @now += gap.micros
+      @book_pulse()
+      @see(driver.pulse(@now), driver)
+    }
+    :wait(gap) => {
+      @now += gap.micros
+      @see(driver.tick(@now), driver)
+    }
+    :start(ml) => if @order is none {
+      @customer += 1
+      (@order, @is_held, @is_canceled) = (ml, false, false)
+      @see(driver.start(ml, @now), driver)
+      expect @valve is :open
+    } else {
+      expect driver.start(ml, @now) fails :busy
+    }
+    :pause => {
+      @is_held = true
+      @see(driver.pause(@now), driver)
+    }
+    :cancel => {
+      @is_canceled = true
+      @see(driver.cancel(@now), driver)
+    }
+    :resume => @resume(edit driver)
+    :collect => @collect(edit driver)
+  }
+}
+
+fn Model.resume(edit self, edit driver: Dispenser) {
+  is_owed = @order is some(ml) and @can_nl() < ml * 1_000_000 and not @is_canceled
+  valve = driver.resume(@now) catch _ {
+    expect not (is_owed and @is_held)
+    return
+  }
+
+  expect is_owed and @valve is :closed and valve is :open
+  @is_held = false
+  @see(valve, driver)
+}
+
+fn Model.collect(edit self, edit driver: Dispenser) {
+  receipt = driver.collect() else return
+  ordered_ml = @order else panic("a receipt came with no order")
+  can_ml = @can_nl() / 1_000_000
+  expect (receipt.ordered_ml, receipt.delivered_ml) == (ordered_ml, can_ml)
+  expect receipt.charged_ml == if @is_canceled { min(can_ml, ordered_ml) } else { ordered_ml }
+  expect can_ml >= ordered_ml or @is_canceled
+  @order = none
+}
+
+test "the driver agrees with a list of its pulses" (first: SmallOrder, steps: List<Step>) {
+  var driver = Dispenser(config, Curve.flat(pulse_nl)), model = Model {}
+
+  // A first sale teaches it a lag, so that the later ones close early and may need a top-up.
+  lesson: List<Step> = [:start(50), :pulses(:steady, 27), :wait(:closing), :collect, :start(first)]
+  for step in lesson { model.step(edit driver, step) }
+  expect driver.lead_micros() > 0
+
+  for step in steps { model.step(edit driver, step) }
+
+  // Whatever happened, canceling frees the tap.
+  ending: List<Step> = [:cancel, :wait(:closing), :collect]
+  for step in ending { model.step(edit driver, step) }
+  expect model.order is none and driver.totals.fills == model.customer
+}
