@@ -58,6 +58,8 @@ pub unique type Dispenser {
 }
 
 pub fn Dispenser.new(config: Config, curve: Curve) -> Dispenser {
+  claim result.sale is none and result.totals.pulses == 0 and result.totals.charged_ml == 0
+
   Dispenser { config, curve, totals: totals.empty(), meter: Meter(), shutoff: Shutoff() }
 }
 
@@ -70,6 +72,11 @@ pub fn Dispenser.set_curve(edit self, curve: Curve) fails Refusal {
 
 // What the valve should be told now. Each call that can change this also returns it.
 pub fn Dispenser.valve(self) -> Valve {
+  claim (result is :open) == (@sale?.phase == :pouring)
+  claim if result is :open {
+    @sale is some(fill) and fill.poured < fill.target and fill.interruption != :canceled
+  }
+
   if @sale is some(fill) and fill.phase is :pouring { :open } else { :closed }
 }
 
@@ -78,6 +85,24 @@ pub fn Dispenser.lead_micros(self) -> Micros { @shutoff.lead }
 
 // Call this from the meter's interrupt, with the time of the pulse.
 pub fn Dispenser.pulse(edit self, at: Time) -> Valve {
+  spec before = old @totals
+  spec is_air = (old self).would_be_air(at)
+  spec is_sale = not is_air and (old @sale) is some(fill) and fill.is_receiving(at, old @config)
+  spec is_leak = not is_air and not is_sale
+
+  // The pulse goes to exactly one account.
+  claim @totals.pulses == before.pulses + 1
+  claim @totals.air_pulses == before.air_pulses + Int(is_air)
+  claim @totals.sale_pulses == before.sale_pulses + Int(is_sale)
+  claim @totals.leak_pulses == before.leak_pulses + Int(is_leak)
+
+  // Only a sale's pulse adds to the can, and only leakage adds to what leaked.
+  claim (@totals.delivered > before.delivered) == is_sale
+  claim (@totals.leaked > before.leaked) == is_leak
+  claim has_gained(old @sale, @sale, @totals.delivered - before.delivered)
+  claim if not is_sale { is_same_fill(old @sale, @sale) }
+  claim @totals.charged_ml == before.charged_ml and result == @valve()
+
   match @meter.read(at, @config) {
     :air => {
       @totals.add_pulse(:air, @config)
@@ -110,6 +135,8 @@ fn pour(edit fill: Sale, edit shutoff: Shutoff, period: Period, volume: PulseVol
 
 // Call this about ten times a second. It's how the driver notices that the pulses have stopped.
 pub fn Dispenser.tick(edit self, now: Time) -> Valve {
+  claim is_same_fill(old @sale, @sale) and identical(@totals, old @totals) and result == @valve()
+
   @shutoff.advance(now, @config)
   if edit @sale is some(fill) { fill.advance(now, @config) }
   @valve()
@@ -117,6 +144,14 @@ pub fn Dispenser.tick(edit self, now: Time) -> Valve {
 
 // Begins a fill. It fails with `busy` until the last one's receipt has been collected.
 pub fn Dispenser.start(edit self, ordered_ml: Order, now: Time) -> Valve fails Refusal {
+  claim fails == (old @sale is not none)
+  claim if fails { identical(self, old self) } else { result == :open and @valve() == :open }
+  claim if succeeds {
+    @sale is some(fill) and fill.ordered_ml == ordered_ml and fill.poured == 0
+  }
+
+  claim identical(@totals, old @totals)
+
   if @sale is not none { fail :busy }
   @sale = sale.start(ordered_ml, now, @config)
   @valve()
@@ -124,6 +159,9 @@ pub fn Dispenser.start(edit self, ordered_ml: Order, now: Time) -> Valve fails R
 
 // Stops the fill until it's resumed. This and `cancel` never fail, so a stop button always works.
 pub fn Dispenser.pause(edit self, now: Time) -> Valve {
+  claim is_same_fill(old @sale, @sale) and identical(@totals, old @totals)
+  claim result == :closed and @valve() == :closed
+
   if edit @sale is some(fill) { fill.interrupt(:requested, now) }
   @valve()
 }
@@ -131,6 +169,10 @@ pub fn Dispenser.pause(edit self, now: Time) -> Valve {
 // Goes on with a fill that was paused, or that paused itself. It fails with `not_paused` if there's
 // no such fill, or if the can filled up as the valve closed.
 pub fn Dispenser.resume(edit self, now: Time) -> Valve fails Refusal {
+  claim is_same_fill(old @sale, @sale) and identical(@totals, old @totals)
+  claim if (old @sale)?.phase is some(:paused(_)) { succeeds }
+  claim if fails { identical(self, old self) } else { result == :open and @valve() == :open }
+
   edit fill = @sale else fail :not_paused
   if not fill.resume(now) { fail :not_paused }
   @shutoff.drop_trial()
@@ -139,14 +181,46 @@ pub fn Dispenser.resume(edit self, now: Time) -> Valve fails Refusal {
 
 // Ends the fill short. Its receipt is ready once the valve has shut.
 pub fn Dispenser.cancel(edit self, now: Time) -> Valve {
+  claim is_same_fill(old @sale, @sale) and identical(@totals, old @totals)
+  claim result == :closed and @valve() == :closed
+
   if edit @sale is some(fill) { fill.interrupt(:canceled, now) }
   @valve()
 }
 
 // Hands over a finished fill's receipt, once, and frees the tap for the next customer.
 pub fn Dispenser.collect(edit self) -> Receipt? {
+  claim (result is not none) == ((old @sale)?.phase == :finished)
+  claim if result is none { identical(self, old self) }
+  claim if result is some(receipt) {
+    (old @sale) is some(fill)
+      and receipt.ordered_ml == fill.ordered_ml
+      and receipt.delivered_ml == fill.poured / 1_000_000
+      and receipt.charged_ml == min(receipt.delivered_ml, fill.ordered_ml)
+      and @totals.charged_ml == old @totals.charged_ml + receipt.charged_ml
+      and @sale is none
+  }
+
   receipt = try (try @sale).receipt()
   @sale = none
   @totals.add_receipt(receipt)
   receipt
 }
+
+// The claims above are written in these terms, which are never compiled.
+
+// Whether a pulse at this time would be racing, or one of those that coast after a race.
+pub spec fn Dispenser.would_be_air(self, at: Time) -> Bool {
+  @meter.coasting > 0 or (@meter.last_pulse_at is some(last) and at - last < @config.racing_period)
+}
+
+// Whether there's the same order as before, with just `more` nanoliters added to its can.
+pub spec fn has_gained(before: Sale?, after: Sale?, more: Int) -> Bool {
+  earlier = before else return after is none and more == 0
+  later = after else return false
+  later.ordered_ml == earlier.ordered_ml
+    and later.target == earlier.target
+    and later.poured == earlier.poured + more
+}
+
+pub spec fn is_same_fill(before: Sale?, after: Sale?) -> Bool { has_gained(before, after, 0) }

@@ -37,6 +37,7 @@ pub type Sale {
   // The valve is never open for a can that has reached its target, and a full can is never paused.
   claim if @phase is :pouring { @poured < @target }
   claim if @phase is :paused(_) { @poured < @ordered_ml * 1_000_000 }
+  claim if @phase is :pouring | :paused(_) { @interruption != :canceled }
   claim @target >= @ordered_ml * 1_000_000
 
   // Only canceling ends a fill short.
@@ -76,12 +77,17 @@ pub fn Sale.delivered_ml(self) -> Int { @poured / nanoliters_per_ml }
 pub fn Sale.remaining_ml(self) -> Int { max(@ordered_ml - @delivered_ml(), 0) }
 
 internal fn start(ordered_ml: Order, now: Time, config: Config) -> Sale {
+  claim result.target == ordered_ml * 1_000 * (1_000 + config.overfill_per_mille)
+
   target = ordered_ml * (1_000 + Int(config.overfill_per_mille)) * (nanoliters_per_ml / 1_000)
   Sale { ordered_ml, target, switched_at: now, dry_since: now }
 }
 
 // Whether water that passes the meter at this time goes into the customer's can.
 internal fn Sale.is_receiving(self, at: Time, config: Config) -> Bool {
+  claim result
+    == (@phase is :pouring or (@phase is :closing(_) and at < @switched_at + config.closing_micros))
+
   match @phase {
     :pouring => true
     :closing(_) => at - @switched_at < config.closing_micros
@@ -167,7 +173,7 @@ fn Sale.settle(edit self, reason: Interruption?, now: Time) {
 }
 
 fn Sale.open(edit self, now: Time) {
-  require @remaining() > 0
+  require @remaining() > 0 and @interruption != :canceled
 
   @phase = :pouring
   @switched_at = now
