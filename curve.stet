@@ -9,13 +9,14 @@ pub const max_points = 8
 
 // The fraction bits of a slope. With these, a whole segment is off by at most a nanoliter.
 const slope_bits = 26
-const max_slope = max_pulse_volume << slope_bits
+const slope_unit = 1 << slope_bits
 
 pub data Point { period: Period, volume: PulseVolume }
 
 // The line from one point to the next. Its slope is in nanoliters per microsecond.
 type Segment { from: Point, span: Period = 0, slope: Int = 0 }
-  where -max_slope <= slope <= max_slope
+  // The far end is a volume too, and so everything between is.
+  claim slope_unit <= @from.volume * slope_unit + @span * @slope <= max_pulse_volume * slope_unit
 
 // The last point has a level segment, which also fills the slots that are left.
 pub type Curve { segments: [Segment; max_points] }
@@ -34,7 +35,7 @@ pub fn through(points: [Point]) -> Curve {
   for i in 1..points.size {
     (from, to) = (points[i - 1], points[i])
     span = to.period - from.period
-    slope = (to.volume - from.volume) * (1 << slope_bits) / span
+    slope = (to.volume - from.volume) * slope_unit / span
     segments[i - 1] = Segment { from, span, slope }
   }
 

@@ -90,6 +90,11 @@ pub fn Dispenser.pulse(edit self, at: Time) -> Valve {
   spec is_sale = not is_air and (old @sale) is some(fill) and fill.is_receiving(at, old @config)
   spec is_leak = not is_air and not is_sale
 
+  // A panic in the interrupt would leave the valve as it was, which may be open.
+  claim never panics except [units.plus]
+  claim never allocates
+  claim terminates
+
   // The pulse goes to exactly one account.
   claim @totals.pulses == before.pulses + 1
   claim @totals.air_pulses == before.air_pulses + Int(is_air)
@@ -125,6 +130,8 @@ pub fn Dispenser.pulse(edit self, at: Time) -> Valve {
 
 // Adds a pulse to the can, and closes the valve if the water that's on its way will do the rest.
 fn pour(edit fill: Sale, edit shutoff: Shutoff, period: Period, volume: PulseVolume, at: Time) {
+  require fill.phase is :pouring | :closing(_)
+
   shutoff.observe(period, volume, at)
   was_open = fill.phase is :pouring
   open_micros = at - fill.switched_at
@@ -136,6 +143,9 @@ fn pour(edit fill: Sale, edit shutoff: Shutoff, period: Period, volume: PulseVol
 // Call this about ten times a second. It's how the driver notices that the pulses have stopped.
 pub fn Dispenser.tick(edit self, now: Time) -> Valve {
   claim is_same_fill(old @sale, @sale) and identical(@totals, old @totals) and result == @valve()
+  claim never panics
+  claim never allocates
+  claim terminates
 
   @shutoff.advance(now, @config)
   if edit @sale is some(fill) { fill.advance(now, @config) }

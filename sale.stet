@@ -107,7 +107,7 @@ internal fn Sale.add_water(
   require @phase is :pouring | :closing(_)
 
   @poured = plus(@poured, volume)
-  @water_pulses += 1
+  @water_pulses = plus(@water_pulses, 1)
   @flow_micros = plus(@flow_micros, (at - @dry_since).clamp(0, period))
   @dry_since = at
   @is_in_air = false
@@ -118,7 +118,7 @@ internal fn Sale.add_water(
 }
 
 internal fn Sale.add_air(edit self) {
-  @air_pulses += 1
+  @air_pulses = plus(@air_pulses, 1)
   @is_in_air = true
 }
 

@@ -32,22 +32,22 @@ pub fn Totals.leaked_ml(self) -> Int { @leaked / nanoliters_per_ml }
 internal fn empty() -> Totals { Totals {} }
 
 internal fn Totals.add_pulse(edit self, account: Account, config: Config) {
-  @pulses += 1
+  @pulses = plus(@pulses, 1)
   match account {
     :sale(volume) => {
-      @sale_pulses += 1
+      @sale_pulses = plus(@sale_pulses, 1)
       @delivered = plus(@delivered, volume)
       @leaked_before_last_sale = @leaked
       @is_leaking = false
     }
-    :air => @air_pulses += 1
+    :air => @air_pulses = plus(@air_pulses, 1)
     :leakage(volume) => {
-      @leak_pulses += 1
+      @leak_pulses = plus(@leak_pulses, 1)
       @leaked = plus(@leaked, volume)
       tolerance = Int(config.leak_alarm_ml) * nanoliters_per_ml
       if not @is_leaking and @leaked - @leaked_before_last_sale > tolerance {
         @is_leaking = true
-        @leaks += 1
+        @leaks = plus(@leaks, 1)
       }
     }
   }
