@@ -18,8 +18,8 @@ pub data Config {
   // A fill pauses itself when the valve has been open this long without a pulse of water.
   dry_micros: Micros = 10_000_000,
 
-  // The driver aims this many thousandths over each order, free of charge, to cover the meter's
-  // error.
+  // Each can gets at least this many thousandths more than its order, free of charge, to cover the
+  // meter's error.
   overfill_per_mille: u8 = 2,
 
   // A leak is reported once more than this has passed the shut valve since a can last got water. So

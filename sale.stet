@@ -13,7 +13,7 @@ pub type Phase = pouring | closing(Interruption?) | paused(Interruption) | finis
 pub type Sale {
   pub readonly ordered_ml: Order,
 
-  // The order, and a little more to cover the meter's error.
+  // The order, and a little more to cover the meter's error. The can is full when it has this.
   pub readonly target: Nanoliters,
   pub readonly poured: Nanoliters = 0,
   pub readonly phase: Phase = :pouring,
@@ -34,16 +34,12 @@ pub type Sale {
   // The sum of the water pulses' periods, leaving out the rest before each opening.
   flow_micros: Int = 0,
 }
-  // The valve is never open for a can that has reached its target, and a full can is never paused.
-  claim if @phase is :pouring { @poured < @target }
-  claim if @phase is :paused(_) { @poured < @ordered_ml * 1_000_000 }
-  claim if @phase is :pouring | :paused(_) { @interruption != :canceled }
+  // The valve is never open, or waiting to open again, for a can that's full or a canceled fill.
+  claim if @phase is :pouring | :paused(_) { @poured < @target and @interruption != :canceled }
   claim @target >= @ordered_ml * 1_000_000
 
   // Only canceling ends a fill short.
-  claim if @phase is :finished {
-    @poured >= @ordered_ml * 1_000_000 or @interruption == :canceled
-  }
+  claim if @phase is :finished { @poured >= @target or @interruption == :canceled }
   claim if @phase is :closing(some(reason)) { @interruption == reason }
 
 pub type Receipt {
@@ -65,16 +61,19 @@ pub fn Receipt.as_test_fill(self, measured_ml: Int) -> TestFill? {
   TestFill { pulses: @water_pulses, micros: @flow_micros, measured_ml }
 }
 
-// The water that's still owed.
+// What's still owed of the order.
 pub fn Sale.remaining(self) -> Nanoliters {
   claim result == max(@ordered_ml * 1_000_000 - @poured, 0)
 
   max(@ordered_ml * nanoliters_per_ml - @poured, 0)
 }
 
-// These two round in the customer's favor, and add up to the order until the can is full.
+// These two round in the customer's favor, and add up to the order until it has all been poured.
 pub fn Sale.delivered_ml(self) -> Int { @poured / nanoliters_per_ml }
 pub fn Sale.remaining_ml(self) -> Int { max(@ordered_ml - @delivered_ml(), 0) }
+
+// Whether the valve must stay shut for the rest of this sale.
+fn Sale.is_over(self) -> Bool { @poured >= @target or @interruption == :canceled }
 
 internal fn start(ordered_ml: Order, now: Time, config: Config) -> Sale {
   claim result.target == ordered_ml * 1_000 * (1_000 + config.overfill_per_mille)
@@ -124,28 +123,26 @@ internal fn Sale.add_air(edit self) {
 
 // Stops the fill. If the valve is already closing, this keeps it from opening again for a top-up.
 internal fn Sale.interrupt(edit self, reason: Interruption, now: Time) {
-  if @interruption == :canceled { return }
+  if @is_over() { return }
 
-  // Once the can has its order, stopping it doesn't count as an interruption.
-  cause = if @remaining() > 0 { some(reason) } else { none }
   match @phase {
     :pouring => {
-      @phase = :closing(cause)
+      @phase = :closing(reason)
       @switched_at = now
     }
-    :closing(_) => @phase = :closing(cause)
+    :closing(_) => @phase = :closing(reason)
     :paused(_) => @phase = if reason is :canceled { :finished } else { :paused(reason) }
     :finished => return
   }
 
-  if cause is not none { @interruption = cause }
+  @interruption = reason
 }
 
 // Opens the valve again, even if it hasn't finished closing. Returns false if the fill isn't
 // paused, or if the can filled up as the valve closed.
 internal fn Sale.resume(edit self, now: Time) -> Bool {
-  is_paused = @phase is :paused(_) or @phase is :closing(some(:requested | :no_water | :air))
-  if not is_paused or @remaining() == 0 { return false }
+  is_stopped = @phase is :paused(_) | :closing(some(_))
+  if not is_stopped or @is_over() { return false }
   @open(now)
   true
 }
@@ -163,7 +160,7 @@ internal fn Sale.advance(edit self, now: Time, config: Config) {
 
 // The valve has shut, so what's in the can is known.
 fn Sale.settle(edit self, reason: Interruption?, now: Time) {
-  if @remaining() == 0 or @interruption == :canceled {
+  if @is_over() {
     @phase = :finished
   } else if reason is some(cause) {
     @phase = :paused(cause)
@@ -173,7 +170,7 @@ fn Sale.settle(edit self, reason: Interruption?, now: Time) {
 }
 
 fn Sale.open(edit self, now: Time) {
-  require @remaining() > 0 and @interruption != :canceled
+  require not @is_over()
 
   @phase = :pouring
   @switched_at = now

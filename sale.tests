@@ -105,13 +105,26 @@ test "a fill with air or a pause in it isn't a test fill" {
   expect sale.receipt() is some(receipt) and receipt.as_test_fill(10) is none
 }
 
-test "the valve stays open for the overfill, but stopping it then isn't an interruption" {
+test "a can that has its order but not its overfill can still be paused and resumed" {
   var sale = start(10, 0, Config { ..kiosk, overfill_per_mille: 100 })
   sale.add_water(100, 10_999_999, 100)
   expect sale.phase == :pouring and sale.remaining() == 0
 
-  if each(false, true) { sale.add_water(100, 1, 200) } else { sale.interrupt(:requested, 200) }
-  expect sale.phase == :closing(none)
+  sale.interrupt(:requested, 200)
   sale.advance(1_200, kiosk)
-  expect sale.receipt() is some(Receipt { charged_ml: 10, interruption: none, .. })
+  expect sale.phase == :paused(:requested) and sale.resume(1_300)
+  sale.add_water(100, 1, 1_400)
+  expect sale.phase == :closing(none)
+
+  // Stopping a can that's full doesn't count as an interruption.
+  sale.interrupt(:canceled, 1_500)
+  sale.advance(2_400, kiosk)
+  expect sale.receipt() is some(Receipt { charged_ml: 10, interruption: some(:requested), .. })
+}
+
+test "an early closing that delivers the order but not its overfill is topped up" {
+  var sale = start(10, 0, Config { ..kiosk, overfill_per_mille: 100 })
+  sale.add_water(100, 10_500_000, 100, is_enough: true)
+  sale.advance(1_100, kiosk)
+  expect sale.phase == :pouring
 }

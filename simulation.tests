@@ -1,3 +1,4 @@
+import random
 import ./fairmeasure { Interruption, calibrate }
 
 fn uncalibrated() -> Dispenser { Dispenser(config, data_sheet_curve()) }
@@ -134,4 +135,39 @@ test "a valve that drips or jams open still ends the sale, and the rest is a lea
   kiosk.run(edit driver, 1m)
   expect driver.totals.is_leaking and driver.totals.leaks == 1
   expect 0.99 < F64(driver.totals.leaked_ml() - leaked_before) / kiosk.can_ml < 1.01
+}
+
+fn expect_full_cans(seed: Int) {
+  var rng = random.new(seed), kiosk = Kiosk(:water(20.0))
+  var driver = calibrated(edit kiosk)
+  for _ in 0..4 {
+    kiosk.valve_travel_seconds = 1.2 + 0.6 * rng.float()
+    _ = driver.start(20_000, kiosk.now)
+    kiosk.can_ml = 0.0
+    while driver.sale?.phase != :finished {
+      kiosk.supply = :water(3.0 + 33.0 * rng.float())
+      kiosk.run(edit driver, Duration.from_ms(rng.between(100, 30_000)))
+      if rng.chance(0.2) {
+        _ = driver.pause(kiosk.now)
+        kiosk.run(edit driver, Duration.from_ms(rng.between(100, 6_000)))
+        _ = driver.resume(kiosk.now) catch _ { continue }  // The can was full already.
+      }
+    }
+
+    // At worst a surge or a late pause adds the valve's whole overrun, of 1.4 s at 600 ml a second.
+    expect driver.collect()?.charged_ml == 20_000
+    expect 20_000.0 <= kiosk.can_ml < 20_900.0
+  }
+
+  expect driver.totals.sale_pulses == kiosk.pulses
+}
+
+test "every can is full though the pressure jumps, the valve varies and customers pause" (
+  seed: Int,
+) {
+  expect_full_cans(seed)
+}
+
+test "a can that stops just past its order, by a meter that reads high, isn't left short" {
+  expect_full_cans(2)
 }

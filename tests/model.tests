@@ -109,7 +109,7 @@ fn Model.step(edit self, edit driver: Dispenser, step: Step) {
 }
 
 fn Model.resume(edit self, edit driver: Dispenser) {
-  is_owed = @order is some(ml) and @can_nl() < ml * 1_000_000 and not @is_canceled
+  is_owed = @order is some(ml) and @can_nl() < ml * 1_100_000 and not @is_canceled
   valve = driver.resume(@now) catch _ {
     expect not (is_owed and @is_held)
     return
@@ -126,7 +126,7 @@ fn Model.collect(edit self, edit driver: Dispenser) {
   can_ml = @can_nl() / 1_000_000
   expect (receipt.ordered_ml, receipt.delivered_ml) == (ordered_ml, can_ml)
   expect receipt.charged_ml == if @is_canceled { min(can_ml, ordered_ml) } else { ordered_ml }
-  expect can_ml >= ordered_ml or @is_canceled
+  expect @can_nl() >= ordered_ml * 1_100_000 or @is_canceled
   @order = none
 }
 
