@@ -1,0 +1,97 @@
+// A morning at a simulated kiosk: calibration, a queue of customers, and then a worn valve.
+import fairmeasure { Dispenser, Receipt, TestFill, calibrate }
+import ../simulation { Kiosk }
+
+const can_ml = 20_000
+
+fn main() {
+  var kiosk = Kiosk(:water(12.0))
+  var driver = Dispenser(simulation.config, simulation.data_sheet_curve())
+  run_test_fills(edit kiosk, edit driver)
+  serve_customers(edit kiosk, edit driver)
+
+  kiosk.valve_leak = 0.1
+  kiosk.run(edit driver, 5m)
+
+  totals = driver.totals
+  Console.print("\nThen the valve drips for five minutes. Leak alarm: {totals.is_leaking}")
+  Console.print("{totals.fills} fills, {totals.interrupted_fills} of them interrupted")
+  Console.print(
+    "{totals.delivered_ml()} ml delivered, {totals.charged_ml} charged, {totals.leaked_ml()} leaked"
+  )
+  Console.print(
+    "{totals.pulses} pulses: {totals.sale_pulses} sold, {totals.air_pulses} air, {totals.leak_pulses} leakage"
+  )
+}
+
+fn run_test_fills(edit kiosk: Kiosk, edit driver: Dispenser) {
+  print_row("Test fills, in ml", "metered", "charged", "in the can")
+  var fills = List<TestFill>()
+  for liters_a_minute in [38.0, 22.0, 10.0, 4.0, 1.5] {
+    kiosk.supply = :water(liters_a_minute)
+    receipt = kiosk.fill(edit driver, can_ml) else panic("the mains didn't fail")
+    print_fill("{liters_a_minute} liters a minute", receipt, kiosk)
+    fills.push(receipt.as_test_fill(weigh(kiosk)) else panic("nothing disturbed the fill"))
+  }
+
+  driver.set_curve(calibrate(fills))
+  Console.print("The valve now closes {driver.lead_micros() / 1_000} ms early.\n")
+}
+
+fn serve_customers(edit kiosk: Kiosk, edit driver: Dispenser) {
+  print_row("Customers, in ml", "metered", "charged", "in the can")
+
+  serve("the pressure changes", edit kiosk, edit driver, (edit tap, edit controller) => {
+    for liters_a_minute in [3.0, 9.0, 2.0] {
+      tap.supply = :water(liters_a_minute)
+      tap.run(edit controller, 1m)
+    }
+  })
+
+  serve("a burst of air", edit kiosk, edit driver, (edit tap, edit controller) => {
+    tap.supply = :air
+    tap.run(edit controller, 4s)
+  })
+
+  serve("paused and resumed", edit kiosk, edit driver, (edit tap, edit controller) => {
+    _ = controller.pause(tap.now)
+    tap.run(edit controller, 1m)
+    _ = controller.resume(tap.now) catch _ { panic("the fill was paused") }
+  })
+
+  serve("the mains fail, canceled", edit kiosk, edit driver, (edit tap, edit controller) => {
+    tap.supply = :water(0.0)
+    tap.run(edit controller, 1m)
+    _ = controller.cancel(tap.now)
+  })
+}
+
+// Fills a can at 15 liters a minute, apart from what happens to it ten seconds in.
+fn serve(
+  title: Str,
+  edit kiosk: Kiosk,
+  edit driver: Dispenser,
+  incident: fn(edit Kiosk, edit Dispenser),
+) {
+  kiosk.can_ml = 0.0
+  kiosk.supply = :water(15.0)
+  _ = driver.start(can_ml, kiosk.now)
+  kiosk.run(edit driver, 10s)
+  incident(edit kiosk, edit driver)
+  kiosk.supply = :water(15.0)
+  print_fill(title, kiosk.finish(edit driver) else panic("the water is back"), kiosk)
+}
+
+fn weigh(kiosk: Kiosk) -> Int {
+  kiosk.can_ml.round().to_int() else panic("a can's volume is finite")
+}
+
+fn print_fill(title: Str, receipt: Receipt, kiosk: Kiosk) {
+  print_row("  {title}", "{receipt.delivered_ml}", "{receipt.charged_ml}", "{weigh(kiosk)}")
+}
+
+fn print_row(title: Str, metered: Str, charged: Str, in_can: Str) {
+  Console.print(
+    "{title.pad_end(28)}{metered.pad_start(8)}{charged.pad_start(9)}{in_can.pad_start(12)}"
+  )
+}
