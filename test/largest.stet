@@ -1,0 +1,28 @@
+// Runs the largest order that there is through a built program, with the largest overfill, at the
+// very end of the clock's range. The meter is a bulk one, which gives a pulse for each liter.
+import fairmeasure { Config, Curve, Dispenser }
+
+const largest_order = 0xffff_ffff
+const period = 50_000
+
+fn main() {
+  config = Config {
+    racing_period: 10_000,
+    coasting_pulses: 2,
+    closing_micros: 0xffff_ffff,
+    overfill_per_mille: 255,
+  }
+
+  var driver = Dispenser(config, Curve.flat(1_000_000_000))
+  var now = Int.max_value() - 6_000_000 * period
+  var valve = driver.start(largest_order, now)
+  while valve is :open {
+    now += period
+    valve = driver.pulse(now)
+  }
+
+  _ = driver.tick(Int.max_value())
+  receipt = driver.collect() else panic("the fill didn't finish")
+  if receipt.charged_ml != largest_order { panic("{receipt.charged_ml} ml were charged") }
+  if receipt.delivered_ml != 5_390_184_000 { panic("{receipt.delivered_ml} ml were delivered") }
+}
