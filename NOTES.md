@@ -13,3 +13,17 @@
 5. My fill doesn't end until the meter has counted my full measure, unless it's canceled.
 6. The valve is open only during a sale, and never once the can has its order and the small overfill.
 7. The interrupt uses only integers, and never allocates or loops without end.
+
+## Other rules
+- Water that passes in `closing_micros` after the valve is told to close belongs to the sale. Water after that is leakage, even during a pause, and isn't charged for.
+- Charges are rounded down to whole milliliters.
+- A can is full when it has its order and the overfill. One that's paused between the two stays paused with 0 ml remaining, until it's resumed or canceled.
+- A fill that paused itself waits for `resume`, even if the water comes back, since the can may have gone.
+- Pausing or canceling while the valve makes its last closing prevents a top-up.
+- A fill is counted as interrupted if it was paused or canceled before its can was full, even if it then finished. A top-up isn't an interruption.
+- Nothing is known of the valve at the start, so the first can gets its whole overrun for free. A jam, a closing with air in it or a very short opening teaches nothing.
+- A pulse whose time is before the last one's is air.
+- The leak alarm comes on when more than `leak_alarm_ml` has leaked since a can last got water, and goes off when one next does. It doesn't stop sales.
+- A curve has at most eight points. Test fills at nearly the same rate are averaged, and more widely so if there are too many rates.
+- The curve can't be changed during a sale.
+- An order is 1 to 4,294,967,295 ml, and a pulse is at most 10 liters, so that the integer arithmetic fits.

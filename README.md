@@ -1,2 +1,75 @@
 # fairmeasure
-A driver for a water kiosk with a pulse meter and a slow valve. SPEC.md says what it's for, and NOTES.md has its rules.
+A driver for a water kiosk with a pulse meter and a slow valve. It turns each pulse into a volume by a curve made from test fills, and doesn't charge for the racing pulses of air. It learns how early to close the valve, and tops the can up if too little came through. It reports milliliters delivered, interrupted fills and leaks.
+
+It touches no hardware and reads no clock. You tell it what happened and when, and set the valve to what it answers.
+
+## Using it
+Add it to your project with `stet add PATH/TO/THIS/FOLDER kiosk/fairmeasure`.
+
+```stet
+import kiosk/fairmeasure { Config, Dispenser, TestFill, calibrate }
+
+fn main() {
+  curve = calibrate([
+    TestFill { pulses: 8_900, micros: 40_000_000, measured_ml: 20_000 },
+    TestFill { pulses: 8_400, micros: 600_000_000, measured_ml: 20_000 },
+  ])
+
+  config = Config { racing_period: 3_000, coasting_pulses: 48, closing_micros: 3_000_000 }
+  var driver = Dispenser(config, curve)
+
+  // This loop stands for the meter's interrupt. Write each answer to the valve's pin.
+  var now = 0
+  var valve = driver.start(20_000, now)
+  while valve is :open {
+    now += 8_000
+    valve = driver.pulse(now)
+  }
+
+  // And this stands for a timer.
+  while driver.sale?.phase is some(:closing(_)) {
+    now += 100_000
+    valve = driver.tick(now)
+  }
+
+  if driver.collect() is some(receipt) {
+    Console.print("{receipt.delivered_ml} ml delivered, {receipt.charged_ml} ml charged")
+  }
+}
+```
+This prints `20042 ml delivered, 20000 ml charged`. The extra is the overfill, 2 parts in 1,000 by default, which covers the meter's error. config.stet explains each setting.
+
+| Call | When |
+|-|-|
+| `pulse(at)` | In the meter's interrupt |
+| `tick(now)` | About ten times a second, always |
+| `start(ml, now)` | A customer has paid |
+| `pause(now)`, `resume(now)`, `cancel(now)` | A button is pressed. A fill also pauses itself after 10 seconds with no water |
+| `collect()` | To take a finished fill's receipt, and free the tap |
+| `sale`, `totals` | To read the current fill's phase and `remaining_ml()`, or the volumes, pulses, interrupted fills and leak alarm so far |
+
+Times are microseconds on a clock that doesn't wrap, so widen a 32-bit timer first. Calls mustn't overlap, so mask the meter's interrupt around the others.
+
+**To calibrate,** begin with `Curve.flat(nanoliters_per_pulse)` from the meter's data sheet. Fill a whole can at each of several steady rates, weigh it, and keep `receipt.as_test_fill(measured_ml)`. Then call `driver.set_curve(calibrate(fills))`, and save the fills for the next start. Include the slowest flow that the kiosk sees: the curve is level beyond its ends, so a slower one overfills.
+
+**To try it without hardware,** `import kiosk/fairmeasure/simulation` has a `Kiosk` with mains, a valve and a meter. The demo calibrates one, and serves customers through changing pressure, air, a pause and a leak:
+
+    stet build demo/main.stet -o tmp/demo && tmp/demo
+
+## What's proved
+These hold for any pulses, times and button presses. "Water" here is what the meter counted.
+- A pulse that's classified as air adds nothing to the can or the charge. It's air exactly if it came sooner than `racing_period` after the last, or is one of the `coasting_pulses` after such a pulse.
+- A customer is never charged for more than they ordered, or for more than the water booked to their sale.
+- Every pulse is booked to exactly one of a sale, air or leakage.
+- Pausing and resuming don't change what remains. Once the valve has shut for a pause, no pulse changes it either, and the fill can always be resumed.
+- A fill that isn't canceled doesn't finish until its whole order has been counted.
+- The driver never says to open the valve without a sale, for a canceled one, or for a can that has its order and overfill.
+- `pulse` and `tick` always end, never allocate, and can't panic unless a running total overflows, which takes nine billion liters.
+
+## What's only tested
+- That the counted water matches the real water. The curve is compared with a plain version, and whole fills are run on the simulated kiosk, whose 20-liter cans come out full and typically under 100 ml over. Nothing has run on real hardware.
+- The prediction, how it's learned, and that fills do finish or pause themselves.
+- The leak alarm, and the counts of fills and interruptions.
+- That the interrupt uses only integers was checked by reading its machine code. bench/main.stet times it at about 9 ns a pulse on one x86-64 machine, over a year's 1.6 billion pulses.
+
+Timing can't tell slow air from water, as when air blows through a valve that's just opening. The coasting pulses make up for that in a fill that goes on to its end. A fill that's canceled on a main full of air can be charged for those first few pulses, which is 37 ml on the simulated kiosk.
