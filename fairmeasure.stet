@@ -56,6 +56,10 @@ pub unique type Dispenser {
   meter: Meter,
   shutoff: Shutoff,
 }
+  claim every pub method { identical(@config, old @config) }
+
+  // Only a pulse can change how the next one is classified.
+  claim every pub method except [pulse] { identical(@meter, old @meter) }
 
 pub fn Dispenser.new(config: Config, curve: Curve) -> Dispenser {
   claim result.sale is none and result.totals.pulses == 0 and result.totals.charged_ml == 0
@@ -66,6 +70,8 @@ pub fn Dispenser.new(config: Config, curve: Curve) -> Dispenser {
 // Changes the curve, and keeps the totals and what was learned of the valve. It fails with `busy`
 // during a sale, so that each can is measured by one curve.
 pub fn Dispenser.set_curve(edit self, curve: Curve) fails Refusal {
+  claim identical(@sale, old @sale) and identical(@totals, old @totals)
+
   if @sale is not none { fail :busy }
   @curve = curve
 }
@@ -86,7 +92,8 @@ pub fn Dispenser.lead_micros(self) -> Micros { @shutoff.lead }
 // Call this from the meter's interrupt, with the time of the pulse.
 pub fn Dispenser.pulse(edit self, at: Time) -> Valve {
   spec before = old @totals
-  spec is_air = (old self).would_be_air(at)
+  spec races = (old @meter.last_pulse_at) is some(last) and at - last < old @config.racing_period
+  spec is_air = races or old @meter.coasting > 0
   spec is_sale = not is_air and (old @sale) is some(fill) and fill.is_receiving(at, old @config)
   spec is_leak = not is_air and not is_sale
 
@@ -100,6 +107,11 @@ pub fn Dispenser.pulse(edit self, at: Time) -> Valve {
   claim @totals.air_pulses == before.air_pulses + Int(is_air)
   claim @totals.sale_pulses == before.sale_pulses + Int(is_sale)
   claim @totals.leak_pulses == before.leak_pulses + Int(is_leak)
+
+  // A race starts the coasting again, and any other pulse uses one up.
+  claim @meter.last_pulse_at == at
+  claim @meter.coasting
+    == if races { @config.coasting_pulses } else { max(old @meter.coasting - 1, 0) }
 
   // Only a sale's pulse adds to the can, and only leakage adds to what leaked.
   claim (@totals.delivered > before.delivered) == is_sale
@@ -160,6 +172,10 @@ pub fn Dispenser.start(edit self, ordered_ml: Order, now: Time) -> Valve fails R
     @sale is some(fill) and fill.ordered_ml == ordered_ml and fill.poured == 0
   }
 
+  claim if succeeds {
+    @sale is some(fill) and fill.target == ordered_ml * 1_000 * (1_000 + @config.overfill_per_mille)
+  }
+
   claim identical(@totals, old @totals)
 
   if @sale is not none { fail :busy }
@@ -218,11 +234,6 @@ pub fn Dispenser.collect(edit self) -> Receipt? {
 }
 
 // The claims above are written in these terms, which are never compiled.
-
-// Whether a pulse at this time would be racing, or one of those that coast after a race.
-pub spec fn Dispenser.would_be_air(self, at: Time) -> Bool {
-  @meter.coasting > 0 or (@meter.last_pulse_at is some(last) and at - last < @config.racing_period)
-}
 
 // Whether there's the same order as before, with just `more` nanoliters added to its can.
 pub spec fn has_gained(before: Sale?, after: Sale?, more: Int) -> Bool {

@@ -70,7 +70,12 @@ pub fn Sale.remaining(self) -> Nanoliters {
 
 // These two round in the customer's favor, and add up to the order until it has all been poured.
 pub fn Sale.delivered_ml(self) -> Int { @poured / nanoliters_per_ml }
-pub fn Sale.remaining_ml(self) -> Int { max(@ordered_ml - @delivered_ml(), 0) }
+
+pub fn Sale.remaining_ml(self) -> Int {
+  claim @remaining() <= result * 1_000_000 < @remaining() + 1_000_000
+
+  max(@ordered_ml - @delivered_ml(), 0)
+}
 
 // Whether the valve must stay shut for the rest of this sale.
 fn Sale.is_over(self) -> Bool { @poured >= @target or @interruption == :canceled }
