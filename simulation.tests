@@ -171,3 +171,33 @@ test "every can is full though the pressure jumps, the valve varies and customer
 test "a can that stops just past its order, by a meter that reads high, isn't left short" {
   expect_full_cans(2)
 }
+
+// Orders 20 liters from a main that gives water and air by turns, and presses nothing. Returns when
+// the fill has finished or paused.
+fn Kiosk.sputter(edit self, edit driver: Dispenser, flow: F64, water_ms: Int, air_ms: Int) {
+  _ = driver.start(20_000, @now)
+  @can_ml = 0.0
+  var elapsed_ms = 0
+  while driver.sale?.phase is some(:pouring | :closing(_)) {
+    @supply = if elapsed_ms % (water_ms + air_ms) < water_ms { :water(flow) } else { :air }
+    @run(edit driver, 1ms)
+    elapsed_ms += 1
+  }
+}
+
+test "a sputtering main pauses the fill, and doesn't flood the can" {
+  (water_ms, limit_ml) = each((500, 2_000.0), (1_000, 3_500.0), (3_000, 9_000.0))
+  var kiosk = Kiosk(:water(15.0))
+  var driver = calibrated(edit kiosk)
+  kiosk.sputter(edit driver, 15.0, water_ms, 200)
+  expect kiosk.can_ml < limit_ml
+  expect driver.sale?.phase == :paused(:air)
+}
+
+test "a burst of air every ten seconds doesn't interrupt the fill" {
+  var kiosk = Kiosk(:water(15.0))
+  var driver = calibrated(edit kiosk)
+  kiosk.sputter(edit driver, 15.0, 10_000, 200)
+  expect driver.collect() is some(Receipt { charged_ml: 20_000, interruption: none, .. })
+  expect 20_000.0 <= kiosk.can_ml <= 21_000.0
+}
