@@ -25,4 +25,8 @@ pub data Config {
   // A leak is reported once more than this has passed the shut valve since a can last got water. So
   // a stray pulse from a knock in the pipes is booked as leakage, but raises no alarm.
   leak_alarm_ml: u32 = 50,
+
+  // A fill's coasting pulses are *doubtful*: they're booked as air, but may be water in the can. It
+  // pauses itself once they're worth more than this. Starting or resuming renews the allowance.
+  doubtful_allowance_ml: u32 = 1_000,
 } where racing_period > 0 and closing_micros > 0 and dry_micros > 0

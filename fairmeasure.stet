@@ -233,7 +233,16 @@ pub fn Dispenser.collect(edit self) -> Receipt? {
   receipt
 }
 
-// The claims above are written in these terms, which are never compiled.
+// The claims here and in proved.stet are written in these terms, which are never compiled.
+
+// What a pulse at this time would be worth if it's doubtful, or else 0. It's doubtful if it's air,
+// doesn't itself race, and would have belonged to the sale had it been water.
+pub spec fn Dispenser.doubtful_worth(self, at: Time) -> Int {
+  fill = @sale else return 0
+  gap = if @meter.last_pulse_at is some(last) { at - last } else { units.max_period }
+  if gap < @config.racing_period or @meter.coasting == 0 { return 0 }
+  if fill.is_receiving(at, @config) { @curve.pulse_volume(min(gap, units.max_period)) } else { 0 }
+}
 
 // Whether there's the same order as before, with just `more` nanoliters added to its can.
 pub spec fn has_gained(before: Sale?, after: Sale?, more: Int) -> Bool {

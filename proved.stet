@@ -60,3 +60,25 @@ pub fn wait_then_resume(edit driver: Dispenser, events: [Event], now: Time) -> B
 
   (driver.resume(now) catch _ { return false }) is :open
 }
+
+// Whatever happens during a fill, the valve is never open once more than the allowance of doubtful
+// water has passed since it was started or last resumed.
+pub fn stay_within_allowance(
+  edit driver: Dispenser,
+  ordered_ml: Order,
+  now: Time,
+  events: [Event],
+) {
+  _ = driver.start(ordered_ml, now) catch _ { return }
+  spec var doubtful = 0
+  for event in events {
+    invariant driver.valve() is :closed
+      or doubtful <= driver.config.doubtful_allowance_ml * 1_000_000
+
+    spec was_closed = driver.valve() is :closed
+    spec doubtful += if event is :pulse(at) { driver.doubtful_worth(at) } else { 0 }
+    apply(edit driver, event)
+    spec has_resumed = event is :resume(_) and was_closed and driver.valve() is :open
+    spec doubtful = if has_resumed { 0 } else { doubtful }
+  }
+}

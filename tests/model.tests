@@ -12,6 +12,7 @@ const config = Config {
   closing_micros: 200_000,
   dry_micros: 900_000,
   overfill_per_mille: 100,
+  doubtful_allowance_ml: 10,
 }
 
 table Gap | micros: Int {
@@ -25,7 +26,17 @@ table Gap | micros: Int {
 
 type Count = Int where 1 <= it <= 30
 type SmallOrder = Int where 1 <= it <= 120
-type Step = pulses(Gap, Count) | wait(Gap) | start(SmallOrder) | pause | resume | cancel | collect
+
+type Step =
+  | pulses(Gap, Count)
+  | sputter(Gap, Count)
+  | wait(Gap)
+  | start(SmallOrder)
+  | pause
+  | resume
+  | cancel
+  | collect
+
 type Booking = sale(Int) | air | leakage
 
 type Model {
@@ -38,6 +49,7 @@ type Model {
   order: Int? = none,
   is_held: Bool = false,
   is_canceled: Bool = false,
+  doubtful_pulses: Int = 0,  // Since the fill was started or last resumed.
 }
 
 fn Model.book_pulse(edit self) {
@@ -45,6 +57,8 @@ fn Model.book_pulse(edit self) {
   recent = @times.last_items(Int(config.coasting_pulses) + 2)
   has_raced = any i in 1..recent.size { recent[i] - recent[i - 1] < config.racing_period }
   is_closing = @closed_at is some(at) and @now < at + config.closing_micros
+  races = recent.size > 1 and @now - recent[recent.size - 2] < config.racing_period
+  if has_raced and not races and (@valve is :open or is_closing) { @doubtful_pulses += 1 }
   @bookings.push(
     if has_raced {
       :air
@@ -60,6 +74,10 @@ fn Model.can_nl(self) -> Int {
   pulse_nl * @bookings.count(booking => booking == :sale(@customer))
 }
 
+fn Model.is_past_allowance(self) -> Bool {
+  pulse_nl * @doubtful_pulses > Int(config.doubtful_allowance_ml) * 1_000_000
+}
+
 fn Model.see(edit self, valve: Valve, driver: Dispenser) {
   if @valve is :open and valve is :closed { @closed_at = @now }
   @valve = valve
@@ -67,7 +85,7 @@ fn Model.see(edit self, valve: Valve, driver: Dispenser) {
 
   if valve is :open {
     expect @order is some(ml) and @can_nl() < ml * 1_100_000
-    expect not @is_held and not @is_canceled
+    expect not @is_held and not @is_canceled and not @is_past_allowance()
   }
 
   expect driver.sale?.remaining() == @order.map(ml => max(ml * 1_000_000 - @can_nl(), 0))
@@ -83,13 +101,17 @@ fn Model.step(edit self, edit driver: Dispenser, step: Step) {
       @book_pulse()
       @see(driver.pulse(@now), driver)
     }
+    :sputter(gap, rounds) => for _ in 0..rounds {
+      @step(edit driver, :pulses(:racing, 1))
+      @step(edit driver, :pulses(gap, 3))
+    }
     :wait(gap) => {
       @now += gap.micros
       @see(driver.tick(@now), driver)
     }
     :start(ml) => if @order is none {
       @customer += 1
-      (@order, @is_held, @is_canceled) = (ml, false, false)
+      (@order, @is_held, @is_canceled, @doubtful_pulses) = (ml, false, false, 0)
       @see(driver.start(ml, @now), driver)
       expect @valve is :open
     } else {
@@ -116,7 +138,7 @@ fn Model.resume(edit self, edit driver: Dispenser) {
   }
 
   expect is_owed and @valve is :closed and valve is :open
-  @is_held = false
+  (@is_held, @doubtful_pulses) = (false, 0)
   @see(valve, driver)
 }
 
