@@ -96,6 +96,7 @@ pub fn Dispenser.pulse(edit self, at: Time) -> Valve {
   spec is_air = races or old @meter.coasting > 0
   spec is_sale = not is_air and (old @sale) is some(fill) and fill.is_receiving(at, old @config)
   spec is_leak = not is_air and not is_sale
+  spec doubt = (old self).doubtful_worth(at)
 
   // A panic in the interrupt would leave the valve as it was, which may be open.
   claim never panics except [units.plus]
@@ -120,10 +121,24 @@ pub fn Dispenser.pulse(edit self, at: Time) -> Valve {
   claim if not is_sale { is_same_fill(old @sale, @sale) }
   claim @totals.charged_ml == before.charged_ml and result == @valve()
 
-  match @meter.read(at, @config) {
-    :air => {
+  // A doubtful pulse is still air, and nothing else uses up the allowance.
+  claim if doubt > 0 {
+    @totals.air_pulses == before.air_pulses + 1 and is_same_fill(old @sale, @sale)
+  }
+
+  claim if (old @sale) is some(earlier) {
+    @sale is some(later) and later.doubtful == earlier.doubtful + doubt
+  }
+
+  reading = @meter.read(at, @config)
+  match reading {
+    :racing | :coasting(_) => {
       @totals.add_pulse(:air, @config)
-      if edit @sale is some(fill) and fill.is_receiving(at, @config) { fill.add_air() }
+      if edit @sale is some(fill) and fill.is_receiving(at, @config) {
+        fill.add_air()
+        if reading is :coasting(period) { fill.add_doubt(@curve.pulse_volume(period), at, @config) }
+      }
+
       @shutoff.drop_trial()
     }
     :water(period) => {

@@ -115,3 +115,125 @@ test "the leak alarm comes on once for each spell, and goes off when a can gets 
     expect tap.collect() is not none and not tap.totals.is_leaking
   }
 }
+
+// Each pulse is 2 ml, so a race is followed by 96 ml of doubtful ones.
+const long_coast = Config { racing_period: 3 * ms, coasting_pulses: 48, closing_micros: 3_000 * ms }
+
+// Sends a racing pulse, and then slow ones.
+fn Dispenser.race_then(edit self, slow_pulses: Int, edit now: Time) -> Valve {
+  _ = @pulses(1, 1 * ms, edit now)
+  @pulses(slow_pulses, 10 * ms, edit now)
+}
+
+test "a fill pauses on the pulse that passes the allowance, and resumes with a new one" {
+  var tap = Dispenser(long_coast, Curve.flat(2_000_000)), now: Time = 0
+  _ = tap.start(20_000, now)
+  _ = tap.pulses(10, 10 * ms, edit now)
+  for _ in 0..10 { _ = tap.race_then(50, edit now) }
+  expect tap.race_then(20, edit now) == :open and tap.sale?.doubtful == 1_000_000_000
+  expect tap.pulses(1, 10 * ms, edit now) == :closed
+  _ = tap.wait_for_valve(edit now)
+  expect tap.sale?.phase == :paused(:air) and tap.sale?.remaining_ml() == 19_940
+  expect (tap.totals.sale_pulses, tap.totals.air_pulses, tap.totals.leak_pulses) == (30, 512, 0)
+
+  _ = tap.resume(now)
+  expect tap.pulses(27, 10 * ms, edit now) == :open and tap.sale?.remaining_ml() == 19_940
+  expect tap.pulses(9_989, 10 * ms, edit now) == :open
+  expect tap.pulses(1, 10 * ms, edit now) == :closed
+  _ = tap.wait_for_valve(edit now)
+  expect tap.collect()
+    is some(Receipt { delivered_ml: 20_040, charged_ml: 20_000, interruption: some(:air), .. })
+}
+
+test "racing pulses don't use up the allowance" {
+  var tap = Dispenser(long_coast, Curve.flat(2_000_000)), now: Time = 0
+  _ = tap.start(20_000, now)
+  _ = tap.pulses(10, 10 * ms, edit now)
+  _ = tap.pulses(4_000, 1 * ms, edit now)
+  expect tap.pulses(10_057, 10 * ms, edit now) == :open
+  expect tap.pulses(1, 10 * ms, edit now) == :closed
+  _ = tap.wait_for_valve(edit now)
+  receipt = tap.collect() else panic("the fill didn't finish")
+  expect (receipt.delivered_ml, receipt.charged_ml, receipt.air_pulses) == (20_040, 20_000, 4_048)
+  expect receipt.interruption is none
+}
+
+// Its allowance is five pulses.
+fn wary_kiosk() -> Dispenser {
+  Dispenser(Config { ..long_coast, doubtful_allowance_ml: 10 }, Curve.flat(2_000_000))
+}
+
+test "passing the allowance doesn't interrupt a can that's full" {
+  var tap = wary_kiosk(), now: Time = 0
+  _ = tap.start(100, now)
+  expect tap.pulses(50, 10 * ms, edit now) == :open
+  expect tap.pulses(1, 10 * ms, edit now) == :closed
+  _ = tap.race_then(20, edit now)
+  _ = tap.wait_for_valve(edit now)
+  expect tap.collect()
+    is some(Receipt { delivered_ml: 102, charged_ml: 100, interruption: none, .. })
+}
+
+// A fill of 1,000 ml that closed early, 30 ml short of its order, and then passed its allowance.
+fn closing_early_past_allowance(edit now: Time) -> Dispenser {
+  var tap = wary_kiosk()
+  _ = tap.start(1_000, now)
+  _ = tap.pulses(520, 10 * ms, edit now)  // The last 19 teach it the valve's lag.
+  _ = tap.wait_for_valve(edit now)
+  _ = tap.collect()
+
+  _ = tap.start(1_000, now)
+  while tap.pulses(1, 10 * ms, edit now) is :open {}
+  _ = tap.race_then(48, edit now)
+  expect tap.sale?.remaining_ml() == 30
+  tap
+}
+
+test "passing the allowance while the valve closes prevents a top-up" {
+  var now: Time = 0
+  var tap = closing_early_past_allowance(edit now)
+  expect tap.wait_for_valve(edit now) == :closed
+  expect tap.sale?.phase == :paused(:air) and tap.sale?.interruption == :air
+  expect tap.resume(now) == :open and tap.sale?.remaining_ml() == 30
+}
+
+test "a can that fills up in the closing that passed the allowance isn't interrupted" {
+  var now: Time = 0
+  var tap = closing_early_past_allowance(edit now)
+  _ = tap.pulses(16, 10 * ms, edit now)
+  _ = tap.wait_for_valve(edit now)
+  expect tap.collect() is some(Receipt { delivered_ml: 1_002, interruption: none, .. })
+}
+
+test "a fill that's already stopping keeps its reason when it passes the allowance" {
+  var tap = wary_kiosk(), now: Time = 0
+  _ = tap.start(100, now)
+  _ = tap.pulses(10, 10 * ms, edit now)
+  reason = each(Interruption.requested, Interruption.canceled, Interruption.no_water)
+  if reason is :no_water { now += tap.config.dry_micros }
+  _ = match reason {
+    :requested => tap.pause(now)
+    :canceled => tap.cancel(now)
+    else => tap.tick(now)
+  }
+
+  _ = tap.pulses(1, 10 * ms, edit now)
+  _ = tap.race_then(20, edit now)
+  expect tap.wait_for_valve(edit now) == :closed and tap.sale?.doubtful == 40_000_000
+  expect tap.sale?.interruption == reason
+  expect tap.sale?.phase == if reason is :canceled { Phase.finished } else { Phase.paused(reason) }
+}
+
+test "a doubtful pulse is worth what the curve gives for its period" {
+  var tap = wary_kiosk(), now: Time = 0
+  tap.set_curve(calibrate([
+    TestFill { pulses: 1, micros: 10 * ms, measured_ml: 1 },
+    TestFill { pulses: 1, micros: 50 * ms, measured_ml: 5 },
+  ]))
+
+  (period, allowed) = each((10 * ms, 10), (20 * ms, 5), (50 * ms, 2))
+  _ = tap.start(100, now)
+  _ = tap.pulses(2, 1 * ms, edit now)
+  expect tap.pulses(allowed, period, edit now) == :open
+  expect tap.pulses(1, period, edit now) == :closed
+}

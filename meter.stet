@@ -5,7 +5,8 @@
 import ./config { Config }
 import ./units { Period, Time, max_period }
 
-pub type Reading = air | water(Period)
+// Racing and coasting are both air, though a coasting pulse is slow enough to have been water.
+pub type Reading = racing | coasting(Period) | water(Period)
 
 pub type Meter { pub readonly last_pulse_at: Time? = none, pub readonly coasting: u16 = 0 }
 
@@ -14,7 +15,8 @@ pub fn Meter.new() -> Meter { Meter {} }
 pub fn Meter.read(edit self, at: Time, config: Config) -> Reading {
   spec races = (old @last_pulse_at) is some(last) and at - last < config.racing_period
 
-  claim (result is :air) == (races or old @coasting > 0)
+  claim (result is not :water(_)) == (races or old @coasting > 0)
+  claim (result is :racing) == races
   claim @coasting == if races { config.coasting_pulses } else { max(old @coasting - 1, 0) }
   claim @last_pulse_at == at
 
@@ -24,13 +26,14 @@ pub fn Meter.read(edit self, at: Time, config: Config) -> Reading {
 
   if gap < config.racing_period {
     @coasting = config.coasting_pulses
-    return :air
+    return :racing
   }
 
+  period = min(gap, max_period)
   if @coasting > 0 {
     @coasting -= 1
-    return :air
+    return :coasting(period)
   }
 
-  :water(min(gap, max_period))
+  :water(period)
 }

@@ -5,7 +5,7 @@ fn classify(gaps: [Int]) -> Text {
   var meter = Meter(), at = 1_000_000, shown = ""
   for gap in [0] + gaps {
     at += gap
-    shown.add(if meter.read(at, kiosk) is :air { "a" } else { "w" })
+    shown.add(if meter.read(at, kiosk) is :water(_) { "w" } else { "a" })
   }
 
   shown

@@ -62,18 +62,22 @@ pub fn wait_then_resume(edit driver: Dispenser, events: [Event], now: Time) -> B
 }
 
 // Whatever happens during a fill, the valve is never open once more than the allowance of doubtful
-// water has passed since it was started or last resumed.
+// water has passed since it was started or last resumed. The result is how much has.
 pub fn stay_within_allowance(
   edit driver: Dispenser,
   ordered_ml: Order,
   now: Time,
   events: [Event],
-) {
-  _ = driver.start(ordered_ml, now) catch _ { return }
+) -> ProofOnly<Int> {
+  spec allowance = old driver.config.doubtful_allowance_ml * 1_000_000
+
+  claim driver.valve() is :closed or result <= allowance
+
+  _ = driver.start(ordered_ml, now) catch _ { return proof_only(0) }
   spec var doubtful = 0
   for event in events {
-    invariant driver.valve() is :closed
-      or doubtful <= driver.config.doubtful_allowance_ml * 1_000_000
+    invariant driver.valve() is :closed or doubtful <= allowance
+    invariant driver.sale is some(fill) and fill.doubtful == doubtful
 
     spec was_closed = driver.valve() is :closed
     spec doubtful += if event is :pulse(at) { driver.doubtful_worth(at) } else { 0 }
@@ -81,4 +85,6 @@ pub fn stay_within_allowance(
     spec has_resumed = event is :resume(_) and was_closed and driver.valve() is :open
     spec doubtful = if has_resumed { 0 } else { doubtful }
   }
+
+  proof_only(doubtful)
 }

@@ -28,6 +28,9 @@ pub type Sale {
   dry_since: Time,
   is_in_air: Bool = false,
 
+  // What the doubtful pulses are worth, since the fill was started or last resumed.
+  pub readonly doubtful: Nanoliters = 0,
+
   pub readonly water_pulses: Int = 0,
   pub readonly air_pulses: Int = 0,
 
@@ -80,6 +83,10 @@ pub fn Sale.remaining_ml(self) -> Int {
 // Whether the valve must stay shut for the rest of this sale.
 fn Sale.is_over(self) -> Bool { @poured >= @target or @interruption == :canceled }
 
+fn Sale.is_past_allowance(self, config: Config) -> Bool {
+  @doubtful > Int(config.doubtful_allowance_ml) * nanoliters_per_ml
+}
+
 internal fn start(ordered_ml: Order, now: Time, config: Config) -> Sale {
   claim result.target == ordered_ml * 1_000 * (1_000 + config.overfill_per_mille)
 
@@ -126,6 +133,13 @@ internal fn Sale.add_air(edit self) {
   @is_in_air = true
 }
 
+// Notes that a pulse of air may really have been this much water. A valve that's already closing is
+// left to `settle`, since the can may yet fill up, and then it wasn't interrupted.
+internal fn Sale.add_doubt(edit self, volume: PulseVolume, at: Time, config: Config) {
+  @doubtful = plus(@doubtful, volume)
+  if @phase is :pouring and @is_past_allowance(config) { @interrupt(:air, at) }
+}
+
 // Stops the fill. If the valve is already closing, this keeps it from opening again for a top-up.
 internal fn Sale.interrupt(edit self, reason: Interruption, now: Time) {
   if @is_over() { return }
@@ -148,6 +162,7 @@ internal fn Sale.interrupt(edit self, reason: Interruption, now: Time) {
 internal fn Sale.resume(edit self, now: Time) -> Bool {
   is_stopped = @phase is :paused(_) | :closing(some(_))
   if not is_stopped or @is_over() { return false }
+  @doubtful = 0
   @open(now)
   true
 }
@@ -158,17 +173,20 @@ internal fn Sale.advance(edit self, now: Time, config: Config) {
     :pouring => if now - @dry_since >= config.dry_micros {
       @interrupt(if @is_in_air { :air } else { :no_water }, now)
     }
-    :closing(reason) => if not @is_receiving(now, config) { @settle(reason, now) }
+    :closing(reason) => if not @is_receiving(now, config) { @settle(reason, now, config) }
     :paused(_) | :finished => {}
   }
 }
 
 // The valve has shut, so what's in the can is known.
-fn Sale.settle(edit self, reason: Interruption?, now: Time) {
+fn Sale.settle(edit self, reason: Interruption?, now: Time, config: Config) {
   if @is_over() {
     @phase = :finished
   } else if reason is some(cause) {
     @phase = :paused(cause)
+  } else if @is_past_allowance(config) {
+    @phase = :paused(:air)
+    @interruption = :air
   } else {
     @open(now)  // Less came through than was predicted, so the can is topped up.
   }

@@ -128,3 +128,15 @@ test "an early closing that delivers the order but not its overfill is topped up
   sale.advance(1_100, kiosk)
   expect sale.phase == :pouring
 }
+
+test "neither water nor a top-up renews the allowance" {
+  wary = Config { ..kiosk, doubtful_allowance_ml: 3 }
+  var sale = start(10, 0, wary)
+  sale.add_doubt(3_000_000, 50, wary)
+  sale.add_water(100, 2_000_000, 100, is_enough: true)
+  sale.advance(1_100, wary)
+  expect sale.phase == :pouring
+
+  sale.add_doubt(1, 1_200, wary)
+  expect sale.phase == :closing(:air)
+}
