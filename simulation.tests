@@ -201,3 +201,24 @@ test "a burst of air every ten seconds doesn't interrupt the fill" {
   expect driver.collect() is some(Receipt { charged_ml: 20_000, interruption: none, .. })
   expect 20_000.0 <= kiosk.can_ml <= 21_000.0
 }
+
+type LitersAMinute = Int where 2 <= it <= 40
+type SpellMs = Int where 1 <= it <= 12_000
+
+test "however the main sputters, a can gets only so much more than its count" (
+  flow: LitersAMinute,
+  water_ms: SpellMs,
+  air_ms: SpellMs,
+) {
+  set_time_limit(120s)
+  var kiosk = Kiosk(:water(15.0))
+  var driver = calibrated(edit kiosk)
+  kiosk.sputter(edit driver, F64(flow), water_ms, air_ms)
+  sale = driver.sale else panic("the receipt wasn't collected")
+
+  // That's the allowance, the valve's overrun of 1.2 s, and whatever passes while the rotor races.
+  // The last is small, unless the water is so brief that the rotor races on until dry_micros is up.
+  ml_a_second = F64(flow) / 0.06
+  racing_ml = if water_ms >= 100 { 200.0 } else { 10.0 * ml_a_second }
+  expect kiosk.can_ml - F64(sale.delivered_ml()) < 1_000.0 + 1.2 * ml_a_second + racing_ml
+}
