@@ -1,9 +1,7 @@
 # Notes
 
 ## Open questions
-- **Should a paused fill survive a power cut?** SPEC.md names no storage, so the driver keeps none. A kiosk that wants this has to save the remaining amount itself, and order it again.
-- **How long may a fill stay paused?** SPEC.md doesn't say, so it waits until the kiosk resumes or cancels it.
-- **Is a fill that ends short charged in part?** We assume so: the customer is charged for the water that they got. Prices and refunds are the kiosk's business.
+None.
 
 ## Rules that must always hold
 1. I'm never charged for a pulse that was classified as air.
@@ -15,6 +13,9 @@
 7. The interrupt uses only integers, and never allocates or loops without end.
 
 ## Other rules
+- The driver stores nothing through a power cut. A kiosk that wants a paused fill to survive one has to save the remaining amount itself, and order it again.
+- A pause has no time limit.
+- A canceled fill is charged for its counted water. Prices and refunds are the kiosk's business.
 - Water that passes in `closing_micros` after the valve is told to close belongs to the sale. Water after that is leakage, even during a pause, and isn't charged for.
 - Charges are rounded down to whole milliliters.
 - A can is full when it has its order and the overfill. One that's paused between the two stays paused with 0 ml remaining, until it's resumed or canceled.
