@@ -1,16 +1,17 @@
 # Notes
 
 ## Open questions
-None.
+- **Should racing pulses have a limit too?** They aren't doubtful, so the allowance misses water that passes while the rotor races. A simulated main at 15 liters a minute that repeats 9 seconds of froth (1 ms of air in every 6) and half a second of clear water pours about 16 liters more than is counted. We set no limit beyond `dry_micros`, since 4,000 racing pulses in a row mustn't interrupt a fill.
 
 ## Rules that must always hold
-1. I'm never charged for a pulse that was classified as air.
+1. I'm never charged for a pulse that was classified as air, and a doubtful pulse is still air.
 2. I'm never charged for more than I ordered, or for more than the meter counted into my can.
 3. Every pulse belongs to exactly one of a sale, air or leakage.
-4. My paused fill resumes with exactly its remaining amount.
+4. My paused fill resumes with exactly its remaining amount, even if it paused itself for air.
 5. My fill doesn't end until the meter has counted my full measure, unless it's canceled.
 6. The valve is open only during a sale, and never once the can has its order and the small overfill.
 7. The interrupt uses only integers, and never allocates or loops without end.
+8. The valve is never open once more than the allowance of doubtful water has passed since my fill was started or last resumed. README.md says which pulses are doubtful.
 
 ## Other rules
 - The driver stores nothing through a power cut. A kiosk that wants a paused fill to survive one has to save the remaining amount itself, and order it again.
@@ -21,6 +22,7 @@ None.
 - A can is full when it has its order and the overfill. One that's paused between the two stays paused with 0 ml remaining, until it's resumed or canceled.
 - A fill that paused itself waits for `resume`, even if the water comes back, since the can may have gone.
 - Pausing or canceling while the valve makes its last closing prevents a top-up.
+- So does passing the allowance, and the fill then pauses for air once the valve has shut. If the can is full by then, it finishes with no new interruption. A fill that was already stopping for a pause or a cancel keeps its reason.
 - A fill is counted as interrupted if it was paused or canceled before its can was full, even if it then finished. A top-up isn't an interruption.
 - Nothing is known of the valve at the start, so the first can gets its whole overrun for free. A jam, a closing with air in it or a very short opening teaches nothing.
 - A pulse whose time is before the last one's is air.

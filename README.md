@@ -44,7 +44,7 @@ This prints `20042 ml delivered, 20000 ml charged`. The extra is the overfill, 2
 | `pulse(at)` | In the meter's interrupt |
 | `tick(now)` | About ten times a second, always |
 | `start(ml, now)` | A customer has paid |
-| `pause(now)`, `resume(now)`, `cancel(now)` | A button is pressed. A fill also pauses itself after 10 seconds with no water |
+| `pause(now)`, `resume(now)`, `cancel(now)` | A button is pressed. A fill also pauses itself after 10 seconds with no water, or when the main sputters |
 | `collect()` | To take a finished fill's receipt, and free the tap |
 | `sale`, `totals` | To read the current fill's phase and `remaining_ml()`, or the volumes, pulses, interrupted fills and leak alarm so far |
 
@@ -56,6 +56,15 @@ Times are microseconds on a clock that doesn't wrap, so widen a 32-bit timer fir
 
     stet build demo/main.stet -o tmp/demo && tmp/demo
 
+## When the main sputters
+Timing can't always tell water from air. A pulse is *doubtful* if it's booked as air, didn't itself race, and would have belonged to the sale had it been water. It's worth what the curve gives for its period, and is never charged for.
+
+Once a fill's doubtful pulses are worth more than `doubtful_allowance_ml`, which is 1,000 by default, the valve closes on that pulse and the fill pauses for `air`. Starting or resuming renews the allowance. Water and top-ups don't.
+
+**So a can may exceed its count by the allowance, the pulse that passes it, and what comes through while the valve closes. Each resume allows that again,** so have someone look at the can first, and don't resume automatically. On the simulated kiosk, with at least 100 ms of water between bursts of air, the excess is under 1,500 ml at 15 liters a minute, and under 2,000 ml at 40.
+
+That limit leaves out water that passes while the rotor races, as in a fine froth. Only the 10 seconds with no water stop that, and they begin again whenever water is counted, so froth can still add many liters.
+
 ## What's proved
 These hold for any pulses, times and button presses. "Water" here is what the meter counted.
 - A pulse that's classified as air adds nothing to the can or the charge. It's air exactly if it came sooner than `racing_period` after the last, or is one of the `coasting_pulses` after such a pulse.
@@ -64,11 +73,13 @@ These hold for any pulses, times and button presses. "Water" here is what the me
 - Pausing and resuming don't change what remains. Once the valve has shut for a pause, no pulse changes it either, and the fill can always be resumed.
 - A fill that isn't canceled doesn't finish until its whole order has been counted.
 - The driver never says to open the valve without a sale, for a canceled one, or for a can that has its order and overfill.
+- The valve is never open once more than the allowance of doubtful water has passed since the fill was started or last resumed. A doubtful pulse is booked as air, and adds nothing to the can's count or the charge.
 - `pulse` and `tick` always end, never allocate, and can't panic unless a running total overflows, which takes nine billion liters.
 
 ## What's only tested
 - That the counted water matches the real water. The curve is compared with a plain version, and whole fills are run on the simulated kiosk, whose 20-liter cans come out full and typically under 100 ml over. Nothing has run on real hardware.
 - The prediction, how it's learned, and that fills do finish or pause themselves.
+- That the allowance stops a fill no sooner than it should, the reason that the fill then gives, and how much real water a sputtering main adds.
 - The leak alarm, and the counts of fills and interruptions.
 - That the interrupt uses only integers was checked by reading its machine code. bench/main.stet times it at about 9 ns a pulse on one x86-64 machine, over a year's 1.6 billion pulses.
 
