@@ -52,7 +52,7 @@ pub fn wait_then_resume(edit driver: Dispenser, events: [Event], now: Time) -> B
 
   for event in events {
     invariant driver.sale?.phase is some(:paused(_))
-    invariant fairmeasure.is_same_fill(old driver.sale, driver.sale)
+    invariant fairmeasure.is_same_fill(old driver.sale, driver.sale)  // The can gains nothing.
 
     apply(edit driver, event)
     if driver.valve() is :open { return false }
