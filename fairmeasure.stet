@@ -57,12 +57,15 @@ pub unique type Dispenser {
   shutoff: Shutoff,
 }
   claim every pub method { identical(@config, old @config) }
+  claim every pub method except [set_curve] { identical(@curve, old @curve) }
 
   // Only a pulse can change how the next one is classified.
   claim every pub method except [pulse] { identical(@meter, old @meter) }
 
 pub fn Dispenser.new(config: Config, curve: Curve) -> Dispenser {
   claim result.sale is none and result.totals.pulses == 0 and result.totals.charged_ml == 0
+  claim identical(result.config, config) and identical(result.curve, curve)
+  claim result.meter.last_pulse_at is none and result.meter.coasting == 0
 
   Dispenser { config, curve, totals: totals.empty(), meter: Meter(), shutoff: Shutoff() }
 }
@@ -70,6 +73,8 @@ pub fn Dispenser.new(config: Config, curve: Curve) -> Dispenser {
 // Changes the curve, and keeps the totals and what was learned of the valve. It fails with `busy`
 // during a sale, so that each can is measured by one curve.
 pub fn Dispenser.set_curve(edit self, curve: Curve) fails Refusal {
+  claim fails == (old @sale is not none)
+  claim identical(@curve, if succeeds { curve } else { old @curve })
   claim identical(@sale, old @sale) and identical(@totals, old @totals)
 
   if @sale is not none { fail :busy }
@@ -96,6 +101,7 @@ pub fn Dispenser.pulse(edit self, at: Time) -> Valve {
   spec is_air = races or old @meter.coasting > 0
   spec is_sale = not is_air and (old @sale) is some(fill) and fill.is_receiving(at, old @config)
   spec is_leak = not is_air and not is_sale
+  spec worth = (old self).pulse_worth(at)
   spec doubt = (old self).doubtful_worth(at)
 
   // A panic in the interrupt would leave the valve as it was, which may be open.
@@ -120,6 +126,10 @@ pub fn Dispenser.pulse(edit self, at: Time) -> Valve {
   claim has_gained(old @sale, @sale, @totals.delivered - before.delivered)
   claim if not is_sale { is_same_fill(old @sale, @sale) }
   claim @totals.charged_ml == before.charged_ml and result == @valve()
+
+  // Either is booked at what the curve gives for its period.
+  claim @totals.delivered == before.delivered + if is_sale { worth } else { 0 }
+  claim @totals.leaked == before.leaked + if is_leak { worth } else { 0 }
 
   // A doubtful pulse is still air, and nothing else uses up the allowance.
   claim if doubt > 0 {
@@ -249,6 +259,13 @@ pub fn Dispenser.collect(edit self) -> Receipt? {
 }
 
 // The claims here and in proved.stet are written in these terms, which are never compiled.
+
+// What the curve gives for a pulse at this time. Its period runs from the last pulse of any kind,
+// and the first pulse has the longest.
+pub spec fn Dispenser.pulse_worth(self, at: Time) -> Int {
+  last = @meter.last_pulse_at else return @curve.pulse_volume(units.max_period)
+  @curve.pulse_volume((at - last).clamp(0, units.max_period))
+}
 
 // What a pulse at this time would be worth if it's doubtful, or else 0. It's doubtful if it's air,
 // doesn't itself race, and would have belonged to the sale had it been water.

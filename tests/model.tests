@@ -1,10 +1,21 @@
 // Runs the driver beside a plain model that's written from the rules in NOTES.md. The model keeps a
 // list of the pulses and works every figure out from that. It only watches the valve, and doesn't
 // predict when the driver will close it early.
-import fairmeasure { Config, Curve, Dispenser, Valve }
+import fairmeasure { Config, Curve, Dispenser, TestFill, Valve, calibrate }
 
 const ms = 1_000
-const pulse_nl = 2_300_001  // Not a whole number of milliliters, so that rounding shows.
+
+// The nanoliters in a pulse, which rise and then fall with its period. They aren't a whole number
+// of milliliters, so that rounding shows, and the slopes are whole, so that the curve is exact.
+fn pulse_nl(period: Int) -> Int {
+  2_300_001 + 5 * (period - 10 * ms).clamp(0, 90 * ms) - (period - 100 * ms).clamp(0, 1_900 * ms)
+}
+
+fn sloped_curve() -> Curve {
+  calibrate([10 * ms, 100 * ms, 2_000 * ms].map(period => {
+    TestFill { pulses: 1_000_000, micros: 1_000_000 * period, measured_ml: pulse_nl(period) }
+  }))
+}
 
 const config = Config {
   racing_period: 3 * ms,
@@ -37,7 +48,8 @@ type Step =
   | cancel
   | collect
 
-type Booking = sale(Int) | air | leakage
+type Account = sale(Int) | air | leakage
+type Booking { account: Account, nl: Int }
 
 type Model {
   now: Int = 0,
@@ -49,7 +61,7 @@ type Model {
   order: Int? = none,
   is_held: Bool = false,
   is_canceled: Bool = false,
-  doubtful_pulses: Int = 0,  // Since the fill was started or last resumed.
+  doubtful_nl: Int = 0,  // Since the fill was started or last resumed.
 }
 
 fn Model.book_pulse(edit self) {
@@ -57,25 +69,29 @@ fn Model.book_pulse(edit self) {
   recent = @times.last_items(Int(config.coasting_pulses) + 2)
   has_raced = any i in 1..recent.size { recent[i] - recent[i - 1] < config.racing_period }
   is_closing = @closed_at is some(at) and @now < at + config.closing_micros
-  races = recent.size > 1 and @now - recent[recent.size - 2] < config.racing_period
-  if has_raced and not races and (@valve is :open or is_closing) { @doubtful_pulses += 1 }
-  @bookings.push(
-    if has_raced {
-      :air
-    } else if @valve is :open or is_closing {
-      :sale(@customer)
-    } else {
-      :leakage
-    }
-  )
+  period = if recent.size > 1 { @now - recent[recent.size - 2] } else { 60_000 * ms }
+  races = period < config.racing_period
+  is_under_tap = @valve is :open or is_closing
+  if has_raced and not races and is_under_tap { @doubtful_nl += pulse_nl(period) }
+  account: Account = if has_raced {
+    :air
+  } else if is_under_tap {
+    :sale(@customer)
+  } else {
+    :leakage
+  }
+
+  @bookings.push(Booking { account, nl: pulse_nl(period) })
 }
 
-fn Model.can_nl(self) -> Int {
-  pulse_nl * @bookings.count(booking => booking == :sale(@customer))
+fn Model.booked_nl(self, is_counted: fn(Account) -> Bool) -> Int {
+  @bookings.sum(booking => if is_counted(booking.account) { booking.nl } else { 0 })
 }
+
+fn Model.can_nl(self) -> Int { @booked_nl(account => account == :sale(@customer)) }
 
 fn Model.is_past_allowance(self) -> Bool {
-  pulse_nl * @doubtful_pulses > Int(config.doubtful_allowance_ml) * 1_000_000
+  @doubtful_nl > Int(config.doubtful_allowance_ml) * 1_000_000
 }
 
 fn Model.see(edit self, valve: Valve, driver: Dispenser) {
@@ -89,9 +105,9 @@ fn Model.see(edit self, valve: Valve, driver: Dispenser) {
   }
 
   expect driver.sale?.remaining() == @order.map(ml => max(ml * 1_000_000 - @can_nl(), 0))
-  expect driver.totals.air_pulses == @bookings.count(booking => booking is :air)
-  expect driver.totals.leaked == pulse_nl * @bookings.count(booking => booking is :leakage)
-  expect driver.totals.delivered == pulse_nl * @bookings.count(booking => booking is :sale(_))
+  expect driver.totals.air_pulses == @bookings.count(booking => booking.account is :air)
+  expect driver.totals.leaked == @booked_nl(account => account is :leakage)
+  expect driver.totals.delivered == @booked_nl(account => account is :sale(_))
 }
 
 fn Model.step(edit self, edit driver: Dispenser, step: Step) {
@@ -111,7 +127,7 @@ fn Model.step(edit self, edit driver: Dispenser, step: Step) {
     }
     :start(ml) => if @order is none {
       @customer += 1
-      (@order, @is_held, @is_canceled, @doubtful_pulses) = (ml, false, false, 0)
+      (@order, @is_held, @is_canceled, @doubtful_nl) = (ml, false, false, 0)
       @see(driver.start(ml, @now), driver)
       expect @valve is :open
     } else {
@@ -138,7 +154,7 @@ fn Model.resume(edit self, edit driver: Dispenser) {
   }
 
   expect is_owed and @valve is :closed and valve is :open
-  (@is_held, @doubtful_pulses) = (false, 0)
+  (@is_held, @doubtful_nl) = (false, 0)
   @see(valve, driver)
 }
 
@@ -153,7 +169,7 @@ fn Model.collect(edit self, edit driver: Dispenser) {
 }
 
 test "the driver agrees with a list of its pulses" (first: SmallOrder, steps: List<Step>) {
-  var driver = Dispenser(config, Curve.flat(pulse_nl)), model = Model {}
+  var driver = Dispenser(config, sloped_curve()), model = Model {}
 
   // A first sale teaches it a lag, so that the later ones close early and may need a top-up.
   lesson: List<Step> = [:start(50), :pulses(:steady, 27), :wait(:closing), :collect, :start(first)]
