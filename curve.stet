@@ -3,6 +3,9 @@
 // A turbine loses a roughly fixed flow to friction, so the volume of a pulse grows in a straight
 // line with its period. That's why the curve runs over periods and not over rates, and it also
 // saves the interrupt a division.
+
+part proofs/curve
+
 import ./units { Period, PulseVolume, max_period, max_pulse_volume }
 
 pub const max_points = 8
@@ -23,6 +26,8 @@ pub type Curve { segments: [Segment; max_points] }
 
 // A curve for a meter that hasn't been calibrated, from the one figure in its data sheet.
 pub fn Curve.flat(nanoliters_per_pulse: PulseVolume) -> Curve {
+  claim every period: Period { result.pulse_volume(period) == nanoliters_per_pulse }
+
   through([Point { period: 0, volume: nanoliters_per_pulse }])
 }
 
@@ -30,6 +35,11 @@ pub fn Curve.flat(nanoliters_per_pulse: PulseVolume) -> Curve {
 pub fn through(points: [Point]) -> Curve {
   require 1 <= points.size <= max_points
   require every i in 1..points.size { points[i - 1].period < points[i].period }
+
+  claim every i in 1..points.size { result.segments[i - 1].joins(points[i - 1], points[i]) }
+  claim every i in points.size - 1..max_points {
+    result.segments[i] == Segment { from: points[points.size - 1] }
+  }
 
   var segments = [Segment { from: points[points.size - 1] }; max_points]
   for i in 1..points.size {
@@ -45,6 +55,11 @@ pub fn through(points: [Point]) -> Curve {
 // The nanoliters in a pulse that came `period` microseconds after the one before. Beyond its first
 // and last points the curve is level, since no test fill says how the meter behaves there.
 pub fn Curve.pulse_volume(self, period: Period) -> PulseVolume {
+  // It uses the last segment that starts by this period, or else the first.
+  claim every i in 0..max_points {
+    if @is_in_segment(period, i) { result == @segments[i].volume_at(period) }
+  }
+
   var index = 0
   for i in 1..max_points {
     if @segments[i].from.period <= period { index = i }
@@ -53,4 +68,22 @@ pub fn Curve.pulse_volume(self, period: Period) -> PulseVolume {
   segment = @segments[index]
   offset = (period - segment.from.period).clamp(0, segment.span)
   segment.from.volume + ((offset * segment.slope) >> slope_bits)
+}
+
+// The claims are written in these terms, which are never compiled.
+
+spec fn Segment.joins(self, from: Point, to: Point) -> Bool {
+  @from == from
+    and @span == to.period - from.period
+    and -@span < @slope * @span - (to.volume - from.volume) * slope_unit < @span
+}
+
+spec fn Segment.volume_at(self, period: Int) -> Int {
+  @from.volume + (max(min(period - @from.period, @span), 0) * @slope).floor_div(slope_unit)
+}
+
+spec fn Curve.is_in_segment(self, period: Int, index: Int) -> Bool {
+  every i in 1..max_points {
+    if i >= index { (@segments[i].from.period <= period) == (i == index) }
+  }
 }
