@@ -212,6 +212,7 @@ pub fn Dispenser.start(edit self, ordered_ml: Order, now: Time) -> Valve fails R
 pub fn Dispenser.pause(edit self, now: Time) -> Valve {
   claim is_same_fill(old @sale, @sale) and identical(@totals, old @totals)
   claim result == :closed and @valve() == :closed
+  claim has_stopped(old @sale, @sale, :requested, now)
 
   if edit @sale is some(fill) { fill.interrupt(:requested, now) }
   @valve()
@@ -222,6 +223,7 @@ pub fn Dispenser.pause(edit self, now: Time) -> Valve {
 pub fn Dispenser.resume(edit self, now: Time) -> Valve fails Refusal {
   claim is_same_fill(old @sale, @sale) and identical(@totals, old @totals)
   claim if (old @sale)?.phase is some(:paused(_)) { succeeds }
+  claim succeeds == ((old @sale) is some(fill) and is_held(fill) and is_owed_water(fill))
   claim if fails { identical(self, old self) } else { result == :open and @valve() == :open }
 
   edit fill = @sale else fail :not_paused
@@ -234,6 +236,7 @@ pub fn Dispenser.resume(edit self, now: Time) -> Valve fails Refusal {
 pub fn Dispenser.cancel(edit self, now: Time) -> Valve {
   claim is_same_fill(old @sale, @sale) and identical(@totals, old @totals)
   claim result == :closed and @valve() == :closed
+  claim has_stopped(old @sale, @sale, :canceled, now)
 
   if edit @sale is some(fill) { fill.interrupt(:canceled, now) }
   @valve()
@@ -286,3 +289,22 @@ pub spec fn has_gained(before: Sale?, after: Sale?, more: Int) -> Bool {
 }
 
 pub spec fn is_same_fill(before: Sale?, after: Sale?) -> Bool { has_gained(before, after, 0) }
+
+pub spec fn is_owed_water(fill: Sale) -> Bool {
+  fill.poured < fill.target and fill.interruption != :canceled
+}
+
+// Whether something has stopped the fill, though the valve may still be closing.
+pub spec fn is_held(fill: Sale) -> Bool { fill.phase is :closing(some(_)) | :paused(_) }
+
+// What a stop button does. The closing time runs from when the valve was first told to close, and
+// a fill that's full or canceled is left alone.
+spec fn has_stopped(before: Sale?, after: Sale?, reason: Interruption, now: Time) -> Bool {
+  earlier = before else return after is none
+  later = after else return false
+  if not is_owed_water(earlier) { return identical(later, earlier) }
+  once_shut: Phase = if reason is :canceled { :finished } else { :paused(reason) }
+  later.interruption == reason
+    and later.phase == (if earlier.phase is :paused(_) { once_shut } else { :closing(reason) })
+    and later.switched_at == if earlier.phase is :pouring { now } else { earlier.switched_at }
+}

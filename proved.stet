@@ -1,5 +1,5 @@
 // Laws about whole fills. This file is only here for its proofs, and users can't import it.
-import ./fairmeasure { Dispenser, Order, Receipt, Time }
+import ./fairmeasure { Dispenser, Order, Receipt, Time, is_held, is_owed_water }
 
 // Anything that can happen during a fill, at any time and in any order.
 pub type Event = pulse(Time) | tick(Time) | pause(Time) | resume(Time) | cancel(Time)
@@ -87,4 +87,67 @@ pub fn stay_within_allowance(
   }
 
   proof_only(doubtful)
+}
+
+// After `pause`, the valve stays shut until `resume`, even if a top-up was due. Once it has had its
+// time to close, a tick finds the fill paused, or finished if it's full or was canceled.
+pub fn pause_and_wait(edit driver: Dispenser, now: Time, events: [Event], later: Time) -> Bool {
+  require driver.sale is some(fill)
+    and later - max(now, fill.switched_at) >= driver.config.closing_micros
+  require events.all(event => event is not :resume(_))
+
+  claim result
+  claim driver.sale is some(fill)
+    and fill.phase == if is_owed_water(fill) { :paused(:requested) } else { :finished }
+
+  if driver.pause(now) is :open { return false }
+  for event in events {
+    invariant driver.sale is some(fill)
+      and later - fill.switched_at >= driver.config.closing_micros
+      and (fill.phase is :closing(some(:requested)) | :paused(:requested)
+        or not is_owed_water(fill))
+
+    apply(edit driver, event)
+    if driver.valve() is :open { return false }
+  }
+
+  driver.tick(later) is :closed
+}
+
+// After `cancel`, nothing opens the valve again, not even `resume`. Once it has had its time to
+// close, a tick makes the receipt ready, and collecting that frees the tap.
+pub fn cancel_and_collect(edit driver: Dispenser, now: Time, events: [Event], later: Time) -> Bool {
+  require driver.sale is some(fill)
+    and later - max(now, fill.switched_at) >= driver.config.closing_micros
+
+  claim result and driver.sale is none
+
+  if driver.cancel(now) is :open { return false }
+  for event in events {
+    invariant driver.sale is some(fill)
+      and later - fill.switched_at >= driver.config.closing_micros
+      and not is_owed_water(fill)
+
+    apply(edit driver, event)
+    if driver.valve() is :open { return false }
+  }
+
+  driver.tick(later) is :closed and driver.collect() is not none
+}
+
+// A fill that paused itself waits for `resume` too, even if the water comes back.
+pub fn stay_held(edit driver: Dispenser, events: [Event]) -> Bool {
+  require driver.sale?.phase is some(:closing(some(_)) | :paused(_))
+  require events.all(event => event is not :resume(_))
+
+  claim result
+
+  for event in events {
+    invariant driver.sale is some(fill) and (is_held(fill) or fill.phase is :finished)
+
+    apply(edit driver, event)
+    if driver.valve() is :open { return false }
+  }
+
+  true
 }
