@@ -43,7 +43,7 @@ pub type Sale {
 
   // Only canceling ends a fill short.
   claim if @phase is :finished { @poured >= @target or @interruption == :canceled }
-  claim if @phase is :closing(some(reason)) { @interruption == reason }
+  claim if @phase is :closing(some(reason)) | :paused(reason) { @interruption == reason }
 
 pub type Receipt {
   pub readonly ordered_ml: Order,
@@ -180,6 +180,8 @@ internal fn Sale.advance(edit self, now: Time, config: Config) {
 
 // The valve has shut, so what's in the can is known.
 fn Sale.settle(edit self, reason: Interruption?, now: Time, config: Config) {
+  proved require @phase == :closing(reason)
+
   if @is_over() {
     @phase = :finished
   } else if reason is some(cause) {
@@ -214,3 +216,7 @@ internal fn Sale.receipt(self) -> Receipt? {
     flow_micros: @flow_micros,
   }
 }
+
+// These let proved.stet compare the private fields with what really happened.
+internal spec fn Sale.dry_spell_start(self) -> Int { @dry_since }
+internal spec fn Sale.dry_spell_has_air(self) -> Bool { @is_in_air }
