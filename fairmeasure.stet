@@ -255,6 +255,15 @@ pub fn Dispenser.collect(edit self) -> Receipt? {
       and @sale is none
   }
 
+  // A fill is counted when its receipt is collected.
+  claim if result is some(receipt) {
+    (old @sale) is some(fill)
+      and receipt.interruption == fill.interruption
+      and @totals.fills == old @totals.fills + 1
+      and @totals.interrupted_fills
+        == old @totals.interrupted_fills + Int(fill.interruption is not none)
+  }
+
   receipt = try (try @sale).receipt()
   @sale = none
   @totals.add_receipt(receipt)

@@ -1,6 +1,7 @@
-// Laws about whole fills. This file is only here for its proofs, and users can't import it.
+// Laws about whole fills and days. This file is only for its proofs, and users can't import it.
 import ./fairmeasure {
-  Config, Dispenser, Order, Phase, Receipt, Sale, Time, Valve, is_held, is_owed_water,
+  Config, Curve, Dispenser, Order, Phase, Receipt, Sale, Time, Totals, Valve, is_held,
+  is_owed_water,
 }
 
 // Anything that can happen during a fill, at any time and in any order.
@@ -303,4 +304,99 @@ pub fn fall_silent(
 
     _ = driver.tick(silent_from + (done + 1) * tick_micros)
   }
+}
+
+// Any call that changes a driver.
+pub type Call = event(Event) | start(Order, Time) | set_curve(Curve) | collect
+
+fn make(edit driver: Dispenser, call: Call) -> Receipt? {
+  match call {
+    :event(event) => apply(edit driver, event)
+    :start(ordered_ml, now) => _ = driver.start(ordered_ml, now) catch _ { return none }
+    :set_curve(curve) => driver.set_curve(curve) catch _ { return none }
+    :collect => return driver.collect()
+  }
+
+  none
+}
+
+// The leak alarm is on exactly while more than `leak_alarm_ml` has leaked since a can last got
+// water, and `leaks` is the number of times that it has come on.
+pub fn report_leaks(config: Config, curve: Curve, calls: [Call]) -> ProofOnly<Bool> {
+  claim result
+
+  var driver = Dispenser(config, curve)
+  spec tolerance = config.leak_alarm_ml * 1_000_000
+  spec var leaked = 0
+  spec var alarms = 0
+  for call in calls {
+    invariant driver.config == config and driver.totals.leaked_since_sale() == leaked
+    invariant driver.totals.is_leaking == (leaked > tolerance) and driver.totals.leaks == alarms
+
+    spec before = driver.totals
+    _ = make(edit driver, call)
+    spec has_got_water = driver.totals.delivered > before.delivered
+    spec leaked = if has_got_water { 0 } else { leaked + driver.totals.leaked - before.leaked }
+    spec alarms += Int(driver.totals.is_leaking and not before.is_leaking)
+  }
+
+  proof_only(driver.totals.is_leaking == (leaked > tolerance) and driver.totals.leaks == alarms)
+}
+
+// `fills` is the number of receipts, and `interrupted_fills` is the number of those whose fill was
+// ever stopped before its can was full, even if it then finished. A top-up doesn't count.
+pub fn count_fills(config: Config, curve: Curve, calls: [Call]) -> ProofOnly<Bool> {
+  claim result
+
+  var driver = Dispenser(config, curve)
+  spec var fills = 0
+  spec var interrupted = 0
+  spec var was_held = false
+  for call in calls {
+    invariant driver.totals.fills == fills and driver.totals.interrupted_fills == interrupted
+    invariant was_held == (driver.sale is some(fill) and fill.interruption is not none)
+
+    if make(edit driver, call) is not none {
+      spec fills += 1
+      spec interrupted += Int(was_held)
+    }
+
+    spec was_held = driver.sale is some(fill) and (was_held or is_held(fill))
+  }
+
+  proof_only(driver.totals.fills == fills and driver.totals.interrupted_fills == interrupted)
+}
+
+// However many customers are served, the books have every pulse and every receipt's charge, and the
+// kiosk never charges for more than it delivered. Only a pulse changes what the accounts hold.
+pub fn balance_books(config: Config, curve: Curve, calls: [Call]) -> ProofOnly<Bool> {
+  claim result
+
+  var driver = Dispenser(config, curve)
+  if accounts(driver.totals) != (0, 0, 0, 0, 0) { return proof_only(false) }
+  spec var pulses = 0
+  spec var charged_ml = 0
+  for call in calls {
+    invariant driver.totals.pulses == pulses and driver.totals.charged_ml == charged_ml
+    invariant charged_ml * 1_000_000 + (driver.sale?.poured else 0) <= driver.totals.delivered
+
+    before = accounts(driver.totals)
+    if make(edit driver, call) is some(receipt) {
+      spec charged_ml += receipt.charged_ml
+    }
+
+    is_pulse = call is :event(:pulse(_))
+    if not is_pulse and accounts(driver.totals) != before { return proof_only(false) }
+    spec pulses += Int(is_pulse)
+  }
+
+  proof_only(
+    driver.totals.pulses == pulses
+      and driver.totals.charged_ml == charged_ml
+      and charged_ml * 1_000_000 <= driver.totals.delivered
+  )
+}
+
+fn accounts(totals: Totals) -> (Int, Int, Int, Int, Int) {
+  (totals.sale_pulses, totals.air_pulses, totals.leak_pulses, totals.delivered, totals.leaked)
 }

@@ -26,8 +26,17 @@ pub type Totals {
 }
   claim @pulses == @sale_pulses + @air_pulses + @leak_pulses
 
-pub fn Totals.delivered_ml(self) -> Int { @delivered / nanoliters_per_ml }
-pub fn Totals.leaked_ml(self) -> Int { @leaked / nanoliters_per_ml }
+pub fn Totals.delivered_ml(self) -> Int {
+  claim result * 1_000_000 <= @delivered < (result + 1) * 1_000_000
+
+  @delivered / nanoliters_per_ml
+}
+
+pub fn Totals.leaked_ml(self) -> Int {
+  claim result * 1_000_000 <= @leaked < (result + 1) * 1_000_000
+
+  @leaked / nanoliters_per_ml
+}
 
 internal fn empty() -> Totals { Totals {} }
 
@@ -58,3 +67,6 @@ internal fn Totals.add_receipt(edit self, receipt: Receipt) {
   if receipt.interruption is not none { @interrupted_fills += 1 }
   @charged_ml = plus(@charged_ml, receipt.charged_ml)
 }
+
+// This lets proved.stet compare the private field with what really happened.
+internal spec fn Totals.leaked_since_sale(self) -> Int { @leaked - @leaked_before_last_sale }
