@@ -1,7 +1,7 @@
 // Runs the driver beside a plain model that's written from the rules in NOTES.md. The model keeps a
 // list of the pulses and works every figure out from that. It only watches the valve, and doesn't
 // predict when the driver will close it early.
-import fairmeasure { Config, Curve, Dispenser, TestFill, Valve, calibrate }
+import fairmeasure { Config, Curve, Dispenser, Interruption, Phase, TestFill, Valve, calibrate }
 
 const ms = 1_000
 
@@ -23,6 +23,7 @@ const config = Config {
   closing_micros: 200_000,
   dry_micros: 900_000,
   overfill_per_mille: 100,
+  leak_alarm_ml: 20,
   doubtful_allowance_ml: 10,
 }
 
@@ -62,6 +63,11 @@ type Model {
   is_held: Bool = false,
   is_canceled: Bool = false,
   doubtful_nl: Int = 0,  // Since the fill was started or last resumed.
+  opened_at: Int = 0,
+  pulses_before_opening: Int = 0,
+  stopped_for: Interruption? = none,              // Until the fill is resumed.
+  interruptions: Map<Int, Interruption> = Map(),  // The latest of each customer who had any.
+  alarms: Int = 0,
 }
 
 fn Model.book_pulse(edit self) {
@@ -81,7 +87,9 @@ fn Model.book_pulse(edit self) {
     :leakage
   }
 
+  was_leaking = @is_leaking()
   @bookings.push(Booking { account, nl: pulse_nl(period) })
+  if @is_leaking() and not was_leaking { @alarms += 1 }
 }
 
 fn Model.booked_nl(self, is_counted: fn(Account) -> Bool) -> Int {
@@ -94,8 +102,55 @@ fn Model.is_past_allowance(self) -> Bool {
   @doubtful_nl > Int(config.doubtful_allowance_ml) * 1_000_000
 }
 
+fn Model.is_owed(self) -> Bool {
+  @order is some(ml) and @can_nl() < ml * 1_100_000 and not @is_canceled
+}
+
+fn Model.last_water(self) -> Int? {
+  @bookings.find_last_where(booking => booking.account is :sale(_))
+}
+
+fn Model.is_leaking(self) -> Bool {
+  since_water = @bookings[(@last_water() else 0)..]
+  leaked = since_water.sum(booking => if booking.account is :leakage { booking.nl } else { 0 })
+  leaked > Int(config.leak_alarm_ml) * 1_000_000
+}
+
+fn Model.stop(edit self, reason: Interruption) {
+  if not @is_owed() { return }
+  @stopped_for = reason
+  @interruptions[@customer] = reason
+}
+
+fn Model.stop_if_dry(edit self) {
+  watered_at = @last_water().map(index => @times[index]) else 0
+  if @now < max(@opened_at, watered_at) + config.dry_micros { return }
+  is_in_air = @bookings[@pulses_before_opening..].last()?.account == :air
+  @stop(if is_in_air { :air } else { :no_water })
+}
+
+// Sees the answer to a pulse or a tick, on which a fill may stop itself, finish or be topped up.
+fn Model.see_time_pass(edit self, valve: Valve, driver: Dispenser) {
+  has_shut = @valve is :closed and @closed_at is some(at) and @now >= at + config.closing_micros
+  if @valve is :open { @stop_if_dry() }
+  if (@valve is :open or has_shut) and @stopped_for is none and @is_past_allowance() { @stop(:air) }
+  @see(valve, driver)
+
+  if has_shut and @order is not none {
+    expect driver.sale?.phase == match @stopped_for {
+      _ if not @is_owed() => Phase.finished
+      some(reason) => Phase.paused(reason)
+      none => Phase.pouring
+    }
+  }
+}
+
 fn Model.see(edit self, valve: Valve, driver: Dispenser) {
   if @valve is :open and valve is :closed { @closed_at = @now }
+  if @valve is :closed and valve is :open {
+    (@opened_at, @pulses_before_opening) = (@now, @times.size)
+  }
+
   @valve = valve
   expect driver.valve() == valve
 
@@ -108,6 +163,8 @@ fn Model.see(edit self, valve: Valve, driver: Dispenser) {
   expect driver.totals.air_pulses == @bookings.count(booking => booking.account is :air)
   expect driver.totals.leaked == @booked_nl(account => account is :leakage)
   expect driver.totals.delivered == @booked_nl(account => account is :sale(_))
+  expect (driver.totals.is_leaking, driver.totals.leaks) == (@is_leaking(), @alarms)
+  if driver.sale is some(fill) { expect fill.interruption == @interruptions.get(@customer) }
 }
 
 fn Model.step(edit self, edit driver: Dispenser, step: Step) {
@@ -115,7 +172,7 @@ fn Model.step(edit self, edit driver: Dispenser, step: Step) {
     :pulses(gap, count) => for _ in 0..count {
       @now += gap.micros
       @book_pulse()
-      @see(driver.pulse(@now), driver)
+      @see_time_pass(driver.pulse(@now), driver)
     }
     :sputter(gap, rounds) => for _ in 0..rounds {
       @step(edit driver, :pulses(:racing, 1))
@@ -123,21 +180,24 @@ fn Model.step(edit self, edit driver: Dispenser, step: Step) {
     }
     :wait(gap) => {
       @now += gap.micros
-      @see(driver.tick(@now), driver)
+      @see_time_pass(driver.tick(@now), driver)
     }
     :start(ml) => if @order is none {
       @customer += 1
       (@order, @is_held, @is_canceled, @doubtful_nl) = (ml, false, false, 0)
+      @stopped_for = none
       @see(driver.start(ml, @now), driver)
       expect @valve is :open
     } else {
       expect driver.start(ml, @now) fails :busy
     }
     :pause => {
+      @stop(:requested)
       @is_held = true
       @see(driver.pause(@now), driver)
     }
     :cancel => {
+      @stop(:canceled)
       @is_canceled = true
       @see(driver.cancel(@now), driver)
     }
@@ -147,14 +207,14 @@ fn Model.step(edit self, edit driver: Dispenser, step: Step) {
 }
 
 fn Model.resume(edit self, edit driver: Dispenser) {
-  is_owed = @order is some(ml) and @can_nl() < ml * 1_100_000 and not @is_canceled
+  is_owed = @is_owed()
   valve = driver.resume(@now) catch _ {
-    expect not (is_owed and @is_held)
+    expect not (is_owed and (@is_held or @stopped_for is not none))
     return
   }
 
-  expect is_owed and @valve is :closed and valve is :open
-  (@is_held, @doubtful_nl) = (false, 0)
+  expect is_owed and @stopped_for is not none and @valve is :closed and valve is :open
+  (@is_held, @stopped_for, @doubtful_nl) = (false, none, 0)
   @see(valve, driver)
 }
 
@@ -165,6 +225,8 @@ fn Model.collect(edit self, edit driver: Dispenser) {
   expect (receipt.ordered_ml, receipt.delivered_ml) == (ordered_ml, can_ml)
   expect receipt.charged_ml == if @is_canceled { min(can_ml, ordered_ml) } else { ordered_ml }
   expect @can_nl() >= ordered_ml * 1_100_000 or @is_canceled
+  expect receipt.interruption == @interruptions.get(@customer)
+  expect (driver.totals.fills, driver.totals.interrupted_fills) == (@customer, @interruptions.size)
   @order = none
 }
 
