@@ -116,6 +116,31 @@ test "the leak alarm comes on once for each spell, and goes off when a can gets 
   }
 }
 
+type Disturbance = calm | air | reopening
+
+test "a closing teaches the driver, unless it has air in it or the valve opens again" {
+  var tap = kiosk(), now: Time = 0
+  _ = tap.start(1_000, now)
+  _ = tap.pulses(520, 10 * ms, edit now)
+  _ = tap.wait_for_valve(edit now)
+  _ = tap.collect()
+  expect tap.lead_micros() == 175 * ms
+
+  // This closing lets through 5 pulses, where the first let through 20.
+  _ = tap.start(1_000, now)
+  while tap.pulses(1, 10 * ms, edit now) is :open {}
+  _ = tap.pulses(5, 10 * ms, edit now)
+  disturbance = each(Disturbance.all)
+  match disturbance {
+    :calm => {}
+    :air => _ = tap.pulses(1, 1 * ms, edit now)
+    :reopening => expect tap.pause(now) == :closed and tap.resume(now) == :open
+  }
+
+  _ = tap.wait_for_valve(edit now)
+  expect tap.lead_micros() == if disturbance is :calm { 68_750 } else { 175 * ms }
+}
+
 // Each pulse is 2 ml, so a race is followed by 96 ml of doubtful ones.
 const long_coast = Config { racing_period: 3 * ms, coasting_pulses: 48, closing_micros: 3_000 * ms }
 

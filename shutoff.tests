@@ -62,3 +62,11 @@ test "a jam, a brief opening and a disturbed closing teach nothing" {
   shutoff.close(5, is_disturbed: true)
   expect shutoff.lead == 280_000
 }
+
+test "a surge that makes the lag seem longer than a closing can be teaches nothing" {
+  var shutoff = taught_once()
+  shutoff.begin_trial(pulse, long_open, 0)
+  for n in 1..=101 { shutoff.observe(4_000, pulse, n * 4_000) }
+  shutoff.advance(kiosk.closing_micros, kiosk)
+  expect shutoff.lead == 280_000
+}
