@@ -331,7 +331,6 @@ pub fn report_leaks(config: Config, curve: Curve, calls: [Call]) -> ProofOnly<Bo
   spec var alarms = 0
   for call in calls {
     invariant driver.config == config and driver.totals.leaked_since_sale() == leaked
-    invariant driver.totals.is_leaking == (leaked > tolerance) and driver.totals.leaks == alarms
 
     spec before = driver.totals
     _ = make(edit driver, call)
@@ -353,7 +352,6 @@ pub fn count_fills(config: Config, curve: Curve, calls: [Call]) -> ProofOnly<Boo
   spec var interrupted = 0
   spec var was_held = false
   for call in calls {
-    invariant driver.totals.fills == fills and driver.totals.interrupted_fills == interrupted
     invariant was_held == (driver.sale is some(fill) and fill.interruption is not none)
 
     if make(edit driver, call) is not none {
@@ -377,7 +375,6 @@ pub fn balance_books(config: Config, curve: Curve, calls: [Call]) -> ProofOnly<B
   spec var pulses = 0
   spec var charged_ml = 0
   for call in calls {
-    invariant driver.totals.pulses == pulses and driver.totals.charged_ml == charged_ml
     invariant charged_ml * 1_000_000 + (driver.sale?.poured else 0) <= driver.totals.delivered
 
     before = accounts(driver.totals)

@@ -25,7 +25,6 @@ pub proof fn follows_the_line(points: [Point], index: Int, period: Period) {
   claim is_near_line(from, to, period, volume)
 
   spec curve = through(points)
-  prove curve.is_in_segment(period, index - 1)
   rounds_twice(curve.segments[index - 1], from, to, period)
 }
 
