@@ -23,8 +23,9 @@
 - A fill that paused itself waits for `resume`, even if the water comes back, since the can may have gone.
 - Pausing or canceling while the valve makes its last closing prevents a top-up.
 - So does passing the allowance, and the fill then pauses for air once the valve has shut. If the can is full by then, it finishes with no new interruption. A fill that was already stopping for a pause or a cancel keeps its reason.
+- A fill gives its latest interruption, so pressing pause on one that paused itself changes its reason to `requested`. The buttons do nothing to a fill that's full or canceled.
 - A fill is counted as interrupted if it was paused or canceled before its can was full, even if it then finished. A top-up isn't an interruption.
-- Nothing is known of the valve at the start, so the first can gets its whole overrun for free. A jam, a closing with air in it or a very short opening teaches nothing.
+- Nothing is known of the valve at the start, so the first can gets its whole overrun for free. A jam, a very short opening, a closing that has air in it or is cut short by `resume`, or one whose lag works out longer than `closing_micros`, teaches nothing.
 - A pulse whose time is before the last one's is air.
 - The leak alarm comes on when more than `leak_alarm_ml` has leaked since a can last got water, and goes off when one next does. It doesn't stop sales.
 - A curve has at most eight points. Test fills at nearly the same rate are averaged, and more widely so if there are too many rates.

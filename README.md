@@ -69,18 +69,31 @@ That limit leaves out water that passes while the rotor races, as in a fine frot
 These hold for any pulses, times and button presses. "Water" here is what the meter counted.
 - A pulse that's classified as air adds nothing to the can or the charge. It's air exactly if it came sooner than `racing_period` after the last, or is one of the `coasting_pulses` after such a pulse.
 - A customer is never charged for more than they ordered, or for more than the water booked to their sale.
-- Every pulse is booked to exactly one of a sale, air or leakage.
+- Every pulse is booked to exactly one of a sale, air or leakage, and no other call changes those accounts. The total charged is the sum of the receipts, and never more than the total delivered.
+- A sale's or a leak's pulse is booked at what your curve gives for the time since the last pulse. That time counts as a minute if it's longer, or if the pulse is the first. Only `set_curve` changes the curve, and only between sales.
+- A curve passes through its points, stays within two nanoliters of the straight lines between them, and is level beyond its ends.
+- After `pause`, or once a fill has paused itself, the valve stays shut until `resume`, even if a top-up was due. A tick after the closing time finds the fill paused, or finished if its can is full or it was canceled.
+- After `cancel`, nothing opens the valve for that fill again, and a tick after the closing time makes its receipt ready.
 - Pausing and resuming don't change what remains. Once the valve has shut for a pause, no pulse changes it either, and the fill can always be resumed.
 - A fill that isn't canceled doesn't finish until its whole order has been counted.
 - The driver never says to open the valve without a sale, for a canceled one, or for a can that has its order and overfill.
 - The valve is never open once more than the allowance of doubtful water has passed since the fill was started or last resumed. A doubtful pulse is booked as air, and adds nothing to the can's count or the charge.
+- The valve closes on the first tick or pulse of air that finds it has been open for `dry_micros` with no water. The reason is `air` if any came in that time, and otherwise `no_water`.
+- A fill pauses itself only for such a dry spell or for passing the allowance, whose reason is `air`. Exactly the allowance doesn't stop it. A can that's short after an early closing, and that nothing has stopped, is topped up.
+- If the meter falls silent and `tick` is called every 100 ms, the fill pauses or finishes within `dry_micros`, twice `closing_micros` and 0.3 seconds. This one assumes that no earlier call gave a time in the future.
+- The leak alarm is on exactly while more than `leak_alarm_ml` has leaked since a can last got water, and `leaks` counts the times that it came on.
+- `fills` counts the receipts collected, and `interrupted_fills` counts those whose fill was ever paused or canceled before its can was full.
 - `pulse` and `tick` always end, never allocate, and can't panic unless a running total overflows, which takes nine billion liters.
 
+The proofs stop at the driver's answers. Calling `tick`, keeping calls from overlapping and moving the valve are up to you. The ranges of times, orders and settings are checked at run time, and one that's out of range panics. The laws about whole fills and days are in proved.stet, and the curve's are in proofs/curve.stet.
+
 ## What's only tested
-- That the counted water matches the real water. The curve is compared with a plain version, and whole fills are run on the simulated kiosk, whose 20-liter cans come out full and typically under 100 ml over. Nothing has run on real hardware.
-- The prediction, how it's learned, and that fills do finish or pause themselves.
-- That the allowance stops a fill no sooner than it should, the reason that the fill then gives, and how much real water a sputtering main adds.
-- The leak alarm, and the counts of fills and interruptions.
-- That the interrupt uses only integers was checked by reading its machine code. bench/main.stet times it at about 9 ns a pulse on one x86-64 machine, over a year's 1.6 billion pulses.
+- That the counted water matches the real water. Whole fills are run on the simulated kiosk, whose 20-liter cans come out full and typically under 100 ml over. Nothing has run on real hardware.
+- How `calibrate` turns test fills into a curve's points, and the counts of pulses and the time that a receipt gives for a test fill.
+- The prediction, how it's learned, and that a fill with flowing water reaches its end.
+- How much real water a sputtering main adds.
+- That the interrupt uses only integers. test/integers_only.sh builds `pulse` and `tick` for x86-64, and fails if they or anything that they call, short of a panic's handler, use a floating-point register. It needs `ar`, `nm` and `objdump`, and doesn't look at other processors' code.
+
+bench/main.stet times the interrupt at about 9 ns a pulse on one x86-64 machine, over a year's 1.6 billion pulses.
 
 Timing can't tell slow air from water, as when air blows through a valve that's just opening. The coasting pulses make up for that in a fill that goes on to its end. A fill that's canceled on a main full of air can be charged for those first few pulses, which is 37 ml on the simulated kiosk.

@@ -220,9 +220,9 @@ spec fn Watch.allows(self, before: Sale?, after: Sale?, at: Int, config: Config)
   }
 }
 
-// A fill pauses itself on the very pulse or tick that ends a dry spell or passes the allowance,
-// with the right reason, and at no other time. Once the valve has shut, the fill finishes, pauses
-// or is topped up.
+// A fill pauses itself on the very pulse or tick that finds it dry for `dry_micros` or past its
+// allowance, with the right reason, and at no other time. Once the valve has shut, the fill
+// finishes, pauses or is topped up.
 pub fn stop_exactly_when_due(
   edit driver: Dispenser,
   ordered_ml: Order,
