@@ -71,12 +71,14 @@ test "a cup that's smaller than the valve's overrun is filled, and not flooded" 
   expect driver.lead_micros() == lead
 }
 
-// A driver that has had a test fill at each of five rates. They're full cans, since in a small one
-// the valve's ramps blur the rate.
-fn calibrated(edit kiosk: Kiosk) -> Dispenser {
+const five_rates: List<F64> = [1.5, 4.0, 10.0, 22.0, 38.0]
+
+// A driver that has had a test fill at each rate. They're full cans, since in a small one the
+// valve's ramps blur the rate.
+fn calibrated(edit kiosk: Kiosk, rates: [F64] = five_rates) -> Dispenser {
   var driver = uncalibrated()
   supply = kiosk.supply
-  fills = [1.5, 4.0, 10.0, 22.0, 38.0].map(flow => {
+  fills = rates.map(flow => {
     kiosk.supply = :water(flow)
     receipt = kiosk.fill(edit driver, 20_000) else panic("the fill paused")
     measured_ml = kiosk.can_ml.round().to_int() else panic("the can holds no number")
@@ -94,6 +96,17 @@ test "after calibration, a can really gets its measure at rates that weren't tes
   receipt = kiosk.fill(edit driver, 20_000) else panic("the fill paused")
   expect 20_000.0 <= kiosk.can_ml < 20_100.0
   expect (F64(receipt.delivered_ml) - kiosk.can_ml).abs() < 30.0
+}
+
+test "with more test fills than a curve has points, each of their rates still gets its measure" {
+  rates = [1.0, 1.5, 2.5, 4.0, 6.5, 10.0, 16.0, 25.0, 40.0]
+  var kiosk = Kiosk(:water(20.0))
+  var driver = calibrated(edit kiosk, rates)
+  for flow in rates {
+    kiosk.supply = :water(flow)
+    expect kiosk.fill(edit driver, 20_000) is not none
+    expect 20_000.0 <= kiosk.can_ml < 20_150.0
+  }
 }
 
 test "air anywhere in a fill doesn't leave the can short" {
