@@ -68,6 +68,62 @@ test "a pulse is never worth more or less than every fill says" (
   expect fills.any(fill => fill.measured_ml * 10_000 >= volume)
 }
 
+// A fill of a million pulses, so that its milliliters are the nanoliters in one pulse.
+fn exact_fill(period: Int, volume: PulseVolume) -> TestFill {
+  TestFill { pulses: 1_000_000, micros: 1_000_000 * period, measured_ml: volume }
+}
+
+const most_rates = 24
+
+type RateCount = Int where 1 <= it <= most_rates
+type RateIndex = Int where 0 <= it < most_rates
+
+// How much longer a period is than the one before. It's over an eighth, so neither is a repeat.
+type PercentLonger = Int where 13 <= it <= 50
+
+fn distinct_periods(steps: [PercentLonger]) -> List<Int> {
+  var periods = List<Int>(), period = 3_000
+  for percent in steps {
+    periods.push(period)
+    period += period * percent / 100
+  }
+
+  periods
+}
+
+// In nanoliters for each microsecond of the period. It's whole, so that a curve can be exact.
+type Slope = Int where -20 <= it <= 20
+
+test "a meter that a curve can describe is recovered exactly, however many rates were tested" (
+  steps: [PercentLonger; most_rates],
+  count: RateCount,
+  slope: Slope,
+  bends: [(RateIndex, Slope); 6],
+) {
+  // Its line bends at up to six of the rates, which makes eight points with its ends.
+  periods = distinct_periods(steps)
+  fills = periods[..count].map(period => {
+    bent = bends.sum(((index, change)) => change * max(period - periods[index], 0))
+    exact_fill(period, max_pulse_volume / 2 + slope * period + bent)
+  })
+
+  meter = calibrate(fills)
+  for index, fill in fills {
+    expect meter.pulse_volume(periods[index]) == fill.measured_ml
+  }
+}
+
+// A curve is level beyond its ends, so one that stopped short would mismeasure a tested flow.
+test "whatever the meter, the curve reaches the fastest and the slowest rate that were tested" (
+  steps: [PercentLonger; most_rates],
+  count: RateCount,
+  volumes: [PulseVolume; most_rates],
+) {
+  periods = distinct_periods(steps)
+  meter = calibrate(List.filled_by(count, i => exact_fill(periods[i], volumes[i])))
+  for end in [0, count - 1] { expect meter.pulse_volume(periods[end]) == volumes[end] }
+}
+
 test "any figures give a curve or a refusal" (fills: [TestFill]) {
   _ = calibrate(fills) catch e {
     expect (e is :no_fills) == fills.is_empty()
