@@ -28,6 +28,6 @@
 - Nothing is known of the valve at the start, so the first can gets its whole overrun for free. A jam, a very short opening, a closing that has air in it or is cut short by `resume`, or one whose lag works out longer than `closing_micros`, teaches nothing.
 - A pulse whose time is before the last one's is air.
 - The leak alarm comes on when more than `leak_alarm_ml` has leaked since a can last got water, and goes off when one next does. It doesn't stop sales.
-- A curve has at most eight points. Test fills at nearly the same rate are averaged, and more widely so if there are too many rates.
+- A curve has at most eight points. Test fills within an eighth of each other's rate are averaged. If there are still too many rates, it keeps the slowest and the fastest, and leaves out those nearest to the line between their neighbors.
 - The curve can't be changed during a sale.
 - An order is 1 to 4,294,967,295 ml, and a pulse is at most 10 liters, so that the integer arithmetic fits.

@@ -18,7 +18,7 @@ CalibrationError is Shown {
   }
 }
 
-// Makes a curve with a point for each rate that was tested, from fills in any order.
+// Makes a curve from fills in any order. Each rate that was tested gets a point, if there's room.
 pub fn calibrate(fills: [TestFill]) -> Curve fails CalibrationError {
   if fills.is_empty() { fail :no_fills }
   var points = List<Point>()
@@ -27,15 +27,9 @@ pub fn calibrate(fills: [TestFill]) -> Curve fails CalibrationError {
   }
 
   points.sort_by(point => point.period)
-
-  // Fills within an eighth of each other's rate are repeats, and a line between them would only
-  // follow the error in weighing. If that leaves too many points, the groups are widened.
-  var eighths = 1
-  loop {
-    pooled = pool(points, eighths)
-    if pooled.size <= max_points { return curve.through(pooled) }
-    eighths += 1
-  }
+  var rates = pool_repeats(points)
+  while rates.size > max_points { drop_least_needed(edit rates) }
+  curve.through(rates)
 }
 
 fn average_pulse(fill: TestFill) -> Point? {
@@ -44,12 +38,12 @@ fn average_pulse(fill: TestFill) -> Point? {
   Point { period: try Period.of(fill.micros / fill.pulses), volume: try PulseVolume.of(volume) }
 }
 
-// Replaces each run of sorted points with its mean. A run takes in the periods that are at most
-// `eighths` eighths longer than its first.
-fn pool(points: [Point], eighths: Int) -> List<Point> {
+// Replaces each run of sorted points with its mean. Fills within an eighth of each other's rate are
+// repeats, and a line between them would only follow the error in weighing.
+fn pool_repeats(points: [Point]) -> List<Point> {
   var pooled = List<Point>(), start = 0
   while start < points.size {
-    longest = points[start].period * (8 + eighths) / 8
+    longest = points[start].period * 9 / 8
     end = points.partition_point(point => point.period <= longest)
     run = points[start..end]
     pooled.push(Point {
@@ -61,4 +55,16 @@ fn pool(points: [Point], eighths: Int) -> List<Point> {
   }
 
   pooled
+}
+
+// Drops the point that's nearest to the line between its neighbors. The ends always stay, since a
+// curve is level beyond them.
+fn drop_least_needed(edit points: List<Point>) {
+  misses = List.filled_by(points.size - 2, i => {
+    line = curve.through([points[i], points[i + 2]])
+    (line.pulse_volume(points[i + 1].period) - points[i + 1].volume).abs()
+  })
+
+  least = misses.find_min_by(miss => miss) else panic("there's a point between the ends")
+  _ = points.remove(least + 1)
 }

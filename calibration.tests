@@ -23,14 +23,14 @@ test "repeats at one rate are averaged" {
   expect meter.pulse_volume(each(8_000, 9_000)) == 2_200_000
 }
 
-test "many rates are pooled into a curve that still fits them" {
+test "many rates are thinned to a curve that still fits them" {
   // Between these rates, the true volume is 2.2 ml and 2 nl for each microsecond of the period.
   meter = calibrate(List.filled_by(200, i => fill_at(5_000 + 500 * i, 22_100 + 10 * i)))
   period = each(10_000, 30_000, 60_000)
   expect (meter.pulse_volume(period) - (2_200_000 + 2 * period)).abs() <= 2
 }
 
-test "fills at every scale are pooled too" {
+test "fills at every scale are thinned too" {
   meter = calibrate(List.filled_by(26, i => fill_at(1 << i, 22_000)))
   expect meter.pulse_volume(each(0, 1_000, max_period)) == 2_200_000
 }
