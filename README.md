@@ -50,7 +50,10 @@ This prints `20042 ml delivered, 20000 ml charged`. The extra is the overfill, 2
 
 Times are microseconds on a clock that doesn't wrap, so widen a 32-bit timer first. Calls mustn't overlap, so mask the meter's interrupt around the others.
 
-**To calibrate,** begin with `Curve.flat(nanoliters_per_pulse)` from the meter's data sheet. Fill a whole can at each of several steady rates, weigh it, and keep `receipt.as_test_fill(measured_ml)`. Then call `driver.set_curve(calibrate(fills))`, and save the fills for the next start. Include the slowest flow that the kiosk sees: the curve is level beyond its ends, so a slower one overfills.
+**To calibrate,** begin with `Curve.flat(nanoliters_per_pulse)` from the meter's data sheet. Fill a whole can at each of five or more steady rates, weigh it, and keep `receipt.as_test_fill(measured_ml)`. Then call `driver.set_curve(calibrate(fills))`, and save the fills for the next start. The driver can't tell that a calibration is poor, so:
+- Spread the rates from the slowest flow that the kiosk sees to the fastest. The curve is level beyond its ends, so a slower flow overfills.
+- Don't stop at two, as the short example above does. On the simulated kiosk, that leaves a can up to about 100 ml short at the rates between them.
+- Weigh to within half the overfill, which is 20 ml in a 20-liter can, and check that the valve doesn't drip into the can first.
 
 **To try it without hardware,** `import kiosk/fairmeasure/simulation` has a `Kiosk` with mains, a valve and a meter. The demo calibrates one, and serves customers through changing pressure, air, a pause and a leak:
 
@@ -65,8 +68,15 @@ Once a fill's doubtful pulses are worth more than `doubtful_allowance_ml`, which
 
 That limit leaves out water that passes while the rotor races, as in a fine froth. Only the 10 seconds with no water stop that, and they begin again whenever water is counted, so froth can still add many liters.
 
+Air also hides a leak, since the coasting pulses after it aren't leakage. A valve that's stuck open on a sputtering main may raise no alarm.
+
+## When air passes for water
+Air that's too slow to race, as when it blows through a valve that has barely opened, is counted and charged as water. If the rotor goes on to race, that's under 40 ml on the simulated kiosk, and the coasting pulses make up for it once water comes.
+
+If it never races, nothing makes up for it, and a valve that closes again at once can pass about 200 ml each time. That happens on a quick pause or cancel, and when little is left to pour. **So on a main full of air, an order of 100 ml can finish with an empty cup, and a can that's resumed near its end can finish about 100 ml short.** Both are charged in full.
+
 ## What's proved
-These hold for any pulses, times and button presses. "Water" here is what the meter counted.
+These hold for any pulses, times and button presses. "Water" and "air" here are what the driver took each pulse for, which the two sections above show can be wrong.
 - A pulse that's classified as air adds nothing to the can or the charge. It's air exactly if it came sooner than `racing_period` after the last, or is one of the `coasting_pulses` after such a pulse.
 - A customer is never charged for more than they ordered, or for more than the water booked to their sale.
 - Every pulse is booked to exactly one of a sale, air or leakage, and no other call changes those accounts. The total charged is the sum of the receipts, and never more than the total delivered.
@@ -91,9 +101,7 @@ The proofs stop at the driver's answers. Calling `tick`, keeping calls from over
 - That the counted water matches the real water. Whole fills are run on the simulated kiosk, whose 20-liter cans come out full and typically under 100 ml over. Nothing has run on real hardware.
 - How `calibrate` turns test fills into a curve's points, and the counts of pulses and the time that a receipt gives for a test fill.
 - The prediction, how it's learned, and that a fill with flowing water reaches its end.
-- How much real water a sputtering main adds.
+- How much real water a sputtering main adds, and how much air passes for water.
 - That the interrupt uses only integers. test/integers_only.sh builds `pulse` and `tick` for x86-64, and fails if they or anything that they call, short of a panic's handler, use a floating-point register. It needs `ar`, `nm` and `objdump`, and doesn't look at other processors' code.
 
 bench/main.stet times the interrupt at about 9 ns a pulse on one x86-64 machine, over a year's 1.6 billion pulses.
-
-Timing can't tell slow air from water, as when air blows through a valve that's just opening. The coasting pulses make up for that in a fill that goes on to its end. A fill that's canceled on a main full of air can be charged for those first few pulses, which is 37 ml on the simulated kiosk.

@@ -130,6 +130,21 @@ test "air anywhere in a fill doesn't leave the can short" {
   expect 5_000.0 <= kiosk.can_ml < if air_starts == 15s { 5_520.0 } else { 5_250.0 }
 }
 
+test "air through a valve that has barely opened passes for only so much water" {
+  var bench = Kiosk(:water(20.0))
+  curve = calibrated(edit bench).curve
+
+  // The valve starts to move at 200 ms, and if it keeps opening, the rotor races by 330 ms.
+  for open_ms in 200..400 {
+    var kiosk = Kiosk(:air), driver = Dispenser(config, curve)
+    _ = driver.start(20_000, kiosk.now)
+    kiosk.run(edit driver, Duration.from_ms(open_ms))
+    _ = driver.cancel(kiosk.now)
+    receipt = kiosk.finish(edit driver) else panic("the fill was canceled")
+    expect receipt.charged_ml < if open_ms < 330 { 220 } else { 40 }
+  }
+}
+
 test "a trickle gets its overfill, though the valve's overrun is less than that" {
   var kiosk = Kiosk(:water(1.0)), driver = uncalibrated()
   expect kiosk.overfill(edit driver, 20_000) >= 40
