@@ -200,14 +200,19 @@ test "a can that stops just past its order, by a meter that reads high, isn't le
   expect_full_cans(2)
 }
 
-// Orders 20 liters from a main that gives water and air by turns, and presses nothing. Returns when
-// the fill has finished or paused.
+// What's in a main that gives water and air by turns.
+fn sputtering(flow: F64, water_ms: Int, air_ms: Int, elapsed_ms: Int) -> Supply {
+  if elapsed_ms % (water_ms + air_ms) < water_ms { :water(flow) } else { :air }
+}
+
+// Orders 20 liters from such a main, and presses nothing. Returns when the fill has finished or
+// paused.
 fn Kiosk.sputter(edit self, edit driver: Dispenser, flow: F64, water_ms: Int, air_ms: Int) {
   _ = driver.start(20_000, @now)
   @can_ml = 0.0
   var elapsed_ms = 0
   while driver.sale?.phase is some(:pouring | :closing(_)) {
-    @supply = if elapsed_ms % (water_ms + air_ms) < water_ms { :water(flow) } else { :air }
+    @supply = sputtering(flow, water_ms, air_ms, elapsed_ms)
     @run(edit driver, 1ms)
     elapsed_ms += 1
   }
@@ -249,4 +254,19 @@ test "however the main sputters, a can gets only so much more than its count" (
   ml_a_second = F64(flow) / 0.06
   racing_ml = if water_ms >= 100 { 200.0 } else { 10.0 * ml_a_second }
   expect kiosk.can_ml - F64(sale.delivered_ml()) < 1_000.0 + 1.2 * ml_a_second + racing_ml
+}
+
+test "a sputtering main raises the alarm if the valve is stuck open, and not if it's sound" {
+  var kiosk = Kiosk(:water(15.0))
+  var driver = calibrated(edit kiosk)
+  is_stuck = each(true, false)
+  kiosk.valve_leak = if is_stuck { 1.0 } else { 0.0 }
+  kiosk.can_ml = 0.0
+  for elapsed_ms in 0..60_000 {
+    kiosk.supply = sputtering(15.0, 100, 200, elapsed_ms)
+    kiosk.run(edit driver, 1ms)
+    expect driver.totals.is_leaking or kiosk.can_ml < 200.0
+  }
+
+  expect driver.totals.is_leaking == is_stuck and driver.totals.leaks == Int(is_stuck)
 }
