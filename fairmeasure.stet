@@ -288,6 +288,14 @@ pub spec fn Dispenser.doubtful_worth(self, at: Time) -> Int {
   if fill.is_receiving(at, @config) { @curve.pulse_volume(min(gap, units.max_period)) } else { 0 }
 }
 
+// What a pulse at this time would be worth if it's suspect, or else 0. It's suspect if it's air,
+// doesn't itself race, and would have been leakage had it been water.
+pub spec fn Dispenser.suspect_worth(self, at: Time) -> Int {
+  races = @meter.last_pulse_at is some(last) and at - last < @config.racing_period
+  reaches_can = @sale is some(fill) and fill.is_receiving(at, @config)
+  if @meter.coasting > 0 and not races and not reaches_can { @pulse_worth(at) } else { 0 }
+}
+
 // Whether there's the same order as before, with just `more` nanoliters added to its can.
 pub spec fn has_gained(before: Sale?, after: Sale?, more: Int) -> Bool {
   earlier = before else return after is none and more == 0

@@ -320,26 +320,28 @@ fn make(edit driver: Dispenser, call: Call) -> Receipt? {
   none
 }
 
-// The leak alarm is on exactly while more than `leak_alarm_ml` has leaked since a can last got
-// water, and `leaks` is the number of times that it has come on.
+// The leak alarm is on exactly while the leakage and the suspect pulses since a can last got water
+// are worth more than `leak_alarm_ml`, and `leaks` is the number of times that it has come on.
 pub fn report_leaks(config: Config, curve: Curve, calls: [Call]) -> ProofOnly<Bool> {
   claim result
 
   var driver = Dispenser(config, curve)
   spec tolerance = config.leak_alarm_ml * 1_000_000
-  spec var leaked = 0
+  spec var lost = 0
   spec var alarms = 0
   for call in calls {
-    invariant driver.config == config and driver.totals.leaked_since_sale() == leaked
+    invariant driver.config == config and driver.totals.leaked_since_sale() == lost
 
     spec before = driver.totals
+    spec suspect = if call is :event(:pulse(at)) { driver.suspect_worth(at) } else { 0 }
     _ = make(edit driver, call)
     spec has_got_water = driver.totals.delivered > before.delivered
-    spec leaked = if has_got_water { 0 } else { leaked + driver.totals.leaked - before.leaked }
+    spec leaked = driver.totals.leaked - before.leaked
+    spec lost = if has_got_water { 0 } else { lost + leaked + suspect }
     spec alarms += Int(driver.totals.is_leaking and not before.is_leaking)
   }
 
-  proof_only(driver.totals.is_leaking == (leaked > tolerance) and driver.totals.leaks == alarms)
+  proof_only(driver.totals.is_leaking == (lost > tolerance) and driver.totals.leaks == alarms)
 }
 
 // `fills` is the number of receipts, and `interrupted_fills` is the number of those whose fill was

@@ -50,7 +50,7 @@ type Step =
   | collect
 
 type Account = sale(Int) | air | leakage
-type Booking { account: Account, nl: Int }
+type Booking { account: Account, nl: Int, is_suspect: Bool }
 
 type Model {
   now: Int = 0,
@@ -87,8 +87,9 @@ fn Model.book_pulse(edit self) {
     :leakage
   }
 
+  is_suspect = account is :air and not races and not is_under_tap
   was_leaking = @is_leaking()
-  @bookings.push(Booking { account, nl: pulse_nl(period) })
+  @bookings.push(Booking { account, nl: pulse_nl(period), is_suspect })
   if @is_leaking() and not was_leaking { @alarms += 1 }
 }
 
@@ -112,8 +113,8 @@ fn Model.last_water(self) -> Int? {
 
 fn Model.is_leaking(self) -> Bool {
   since_water = @bookings[(@last_water() else 0)..]
-  leaked = since_water.sum(booking => if booking.account is :leakage { booking.nl } else { 0 })
-  leaked > Int(config.leak_alarm_ml) * 1_000_000
+  lost = since_water.filter(booking => booking.account is :leakage or booking.is_suspect)
+  lost.sum(booking => booking.nl) > Int(config.leak_alarm_ml) * 1_000_000
 }
 
 fn Model.stop(edit self, reason: Interruption) {
