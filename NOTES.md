@@ -2,7 +2,6 @@
 
 ## Open questions
 - **Should racing pulses have a limit too?** They aren't doubtful, so the allowance misses water that passes while the rotor races. A simulated main at 15 liters a minute that repeats 9 seconds of froth (1 ms of air in every 6) and half a second of clear water pours about 16 liters more than is counted. We set no limit beyond `dry_micros`, since 4,000 racing pulses in a row mustn't interrupt a fill.
-- **Should a valve that's stuck open on a sputtering main raise an alarm?** Only pulses of water are leakage. With 300 ms of water and 200 ms of air by turns, the simulated kiosk loses 540 liters in an hour, books 2 ml of leakage and raises no alarm. Coasting pulses through a shut valve could count toward the alarm, though air alone could then set it off.
 - **Should there be a smallest order or top-up?** Slow air passes for water, so on a main full of air, simulated orders of up to 118 ml finish with an empty cup, a full charge and no interruption. A can that's resumed near its end can finish 97 ml short. Opening the valve far enough for air to race would catch these, but would overfill small orders.
 - **Should a flow that's slower than any test fill pause the fill?** It goes on, and is undercounted. Calibrated down to 1.5 liters a minute, the simulated kiosk pours 21 liters for an order of 20 at 1 liter a minute, 24 at 0.5 and 31 at 0.3.
 - **Should a race be forgotten once the meter has been at rest?** Its coasting pulses wait for the next customer, even hours later, who gets about 100 ml free. At 0.6 liters a minute they outlast `dry_micros`, so a fill of clear water pauses for `air`. Forgetting them would let more slow air be charged for.
@@ -10,7 +9,7 @@
 - **Should `calibrate` refuse a fill that's far from the others or from the data sheet?** It takes any figures that a curve can hold, so 20 typed for 20,000 ml makes each pulse count for a thousandth of its water.
 
 ## Rules that must always hold
-1. I'm never charged for a pulse that was classified as air, and a doubtful pulse is still air.
+1. I'm never charged for a pulse that was classified as air, and a doubtful or suspect pulse is still air.
 2. I'm never charged for more than I ordered, or for more than the meter counted into my can.
 3. Every pulse belongs to exactly one of a sale, air or leakage.
 4. My paused fill resumes with exactly its remaining amount, even if it paused itself for air.
@@ -18,6 +17,7 @@
 6. The valve is open only during a sale, and never once the can has its order and the small overfill.
 7. The interrupt uses only integers, and never allocates or loops without end.
 8. The valve is never open once more than the allowance of doubtful water has passed since my fill was started or last resumed. README.md says which pulses are doubtful.
+9. If more than the alarm's limit of leakage and suspect water has passed my shut valve since a can last got water, the alarm is on, and otherwise it's off. README.md says which pulses are suspect.
 
 ## Other rules
 - The driver stores nothing through a power cut. A kiosk that wants a paused fill to survive one has to save the remaining amount itself, and order it again.
@@ -33,7 +33,7 @@
 - A fill is counted as interrupted if it was paused or canceled before its can was full, even if it then finished. A top-up isn't an interruption.
 - Nothing is known of the valve at the start, so the first can gets its whole overrun for free. A valve that jams wide open, a very short opening, a closing that has air in it or is cut short by `resume`, or one whose lag works out longer than `closing_micros`, teaches nothing. One that only drips may be taken for a slower valve.
 - A pulse whose time is before the last one's is air.
-- The leak alarm comes on when more than `leak_alarm_ml` has leaked since a can last got water, and goes off when one next does. It doesn't stop sales.
+- The leak alarm doesn't stop sales.
 - A curve has at most eight points. Test fills within an eighth of each other's rate are averaged. If there are still too many rates, it keeps the slowest and the fastest, and leaves out those nearest to the line between their neighbors.
 - The curve can't be changed during a sale.
 - An order is 1 to 4,294,967,295 ml, and a pulse is at most 10 liters, so that the integer arithmetic fits.

@@ -68,7 +68,12 @@ Once a fill's doubtful pulses are worth more than `doubtful_allowance_ml`, which
 
 That limit leaves out water that passes while the rotor races, as in a fine froth. Only the 10 seconds with no water stop that, and they begin again whenever water is counted, so froth can still add many liters.
 
-Air also hides a leak, since the coasting pulses after it aren't leakage. A valve that's stuck open on a sputtering main may raise no alarm.
+## The leak alarm
+Water that passes the shut valve is leakage. A pulse is *suspect* if it's booked as air, didn't itself race, and would have been leakage had it been water. It's worth what the curve gives for its period. It stays air, so nobody pays for it.
+
+`totals.is_leaking` is true while leakage and suspect pulses together, since a can last got water, are worth more than `leak_alarm_ml`, which is 50 by default. Air alone may set it off, since a shut valve should pass nothing. To see why it's on, read `totals.leaked_ml()` and `totals.suspect_ml()`, which both count from when the driver was made, and round down.
+
+Racing pulses aren't suspect, so water that leaks while the rotor races doesn't count toward the alarm.
 
 ## When air passes for water
 Air that's too slow to race, as when it blows through a valve that has barely opened, is counted and charged as water. If the rotor goes on to race, that's under 40 ml on the simulated kiosk, and the coasting pulses make up for it once water comes.
@@ -91,7 +96,8 @@ These hold for any pulses, times and button presses. "Water" and "air" here are 
 - The valve closes on the first tick or pulse of air that finds it has been open for `dry_micros` with no water. The reason is `air` if any came in that time, and otherwise `no_water`.
 - A fill pauses itself only for such a dry spell or for passing the allowance, whose reason is `air`. Exactly the allowance doesn't stop it. A can that's short after an early closing, and that nothing has stopped, is topped up.
 - If the meter falls silent and `tick` is called every 100 ms, the fill pauses or finishes within `dry_micros`, twice `closing_micros` and 0.3 seconds. This one assumes that no earlier call gave a time in the future.
-- The leak alarm is on exactly while more than `leak_alarm_ml` has leaked since a can last got water, and `leaks` counts the times that it came on.
+- The leak alarm is on exactly while the leakage and the suspect pulses since a can last got water are worth more than `leak_alarm_ml`, and `leaks` counts the times that it came on.
+- A suspect pulse is booked as air, and adds nothing to leakage, a can, a charge or a fill's doubtful water. It adds its worth to the suspect total, which nothing else changes.
 - `fills` counts the receipts collected, and `interrupted_fills` counts those whose fill was ever paused or canceled before its can was full.
 - `pulse` and `tick` always end, never allocate, and can't panic unless a running total overflows, which takes nine billion liters.
 

@@ -23,7 +23,8 @@ pub data Config {
   overfill_per_mille: u8 = 2,
 
   // A leak is reported once more than this has passed the shut valve since a can last got water. So
-  // a stray pulse from a knock in the pipes is booked as leakage, but raises no alarm.
+  // a stray pulse from a knock in the pipes is booked as leakage, but raises no alarm. Coasting
+  // pulses through the shut valve are *suspect*: they're booked as air, but count toward this too.
   leak_alarm_ml: u32 = 50,
 
   // A fill's coasting pulses are *doubtful*: they're booked as air, but may be water in the can. It

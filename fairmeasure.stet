@@ -103,6 +103,7 @@ pub fn Dispenser.pulse(edit self, at: Time) -> Valve {
   spec is_leak = not is_air and not is_sale
   spec worth = (old self).pulse_worth(at)
   spec doubt = (old self).doubtful_worth(at)
+  spec suspect = (old self).suspect_worth(at)
 
   // A panic in the interrupt would leave the valve as it was, which may be open.
   claim never panics except [units.plus]
@@ -140,6 +141,15 @@ pub fn Dispenser.pulse(edit self, at: Time) -> Valve {
     @sale is some(later) and later.doubtful == earlier.doubtful + doubt
   }
 
+  // A suspect pulse is still air too, and nothing else adds to the suspect total.
+  claim @totals.suspect == before.suspect + suspect
+  claim if suspect > 0 {
+    @totals.air_pulses == before.air_pulses + 1
+      and @totals.leaked == before.leaked
+      and is_same_fill(old @sale, @sale)
+      and @sale?.doubtful == (old @sale)?.doubtful
+  }
+
   reading = @meter.read(at, @config)
   match reading {
     :racing | :coasting(_) => {
@@ -147,6 +157,8 @@ pub fn Dispenser.pulse(edit self, at: Time) -> Valve {
       if edit @sale is some(fill) and fill.is_receiving(at, @config) {
         fill.add_air()
         if reading is :coasting(period) { fill.add_doubt(@curve.pulse_volume(period), at, @config) }
+      } else if reading is :coasting(period) {
+        @totals.add_suspect(@curve.pulse_volume(period), @config)
       }
 
       @shutoff.drop_trial()

@@ -262,3 +262,41 @@ test "a doubtful pulse is worth what the curve gives for its period" {
   expect tap.pulses(allowed, period, edit now) == :open
   expect tap.pulses(1, period, edit now) == :closed
 }
+
+test "suspect pulses raise the alarm, and doubtful ones neither add to them nor end it" {
+  var tap = Dispenser(long_coast, Curve.flat(2_000_000)), now: Time = 0
+  _ = tap.pulses(1, 1_000 * ms, edit now)
+  _ = tap.race_then(24, edit now)
+  expect not tap.totals.is_leaking
+  _ = tap.pulses(1, 10 * ms, edit now)
+  expect tap.totals.is_leaking
+  expect (tap.totals.pulses, tap.totals.leak_pulses, tap.totals.air_pulses) == (27, 1, 26)
+  expect (tap.totals.leaked_ml(), tap.totals.suspect_ml(), tap.totals.leaks) == (2, 50, 1)
+
+  _ = tap.start(1_000, now)
+  _ = tap.pulses(23, 10 * ms, edit now)
+  expect tap.sale?.doubtful == 46_000_000
+  expect tap.totals.is_leaking and tap.totals.suspect_ml() == 50
+  _ = tap.pulses(1, 10 * ms, edit now)
+  expect tap.sale?.delivered_ml() == 2 and not tap.totals.is_leaking
+  expect (tap.totals.suspect_ml(), tap.totals.leaks) == (50, 1)
+}
+
+test "racing pulses aren't suspect" {
+  var tap = Dispenser(long_coast, Curve.flat(2_000_000)), now: Time = 0
+  _ = tap.pulses(10_001, 1 * ms, edit now)
+  expect (tap.totals.leak_pulses, tap.totals.air_pulses) == (1, 10_000)
+  expect tap.totals.suspect == 0 and not tap.totals.is_leaking
+}
+
+test "a paused fill's coasting pulses are doubtful until the valve has shut, and then suspect" {
+  var tap = Dispenser(long_coast, Curve.flat(2_000_000)), now: Time = 0
+  _ = tap.start(100, now)
+  _ = tap.pulses(2, 1 * ms, edit now)
+  _ = tap.pause(now)
+
+  // The third comes just as the closing time is up.
+  _ = tap.pulses(28, 1_000 * ms, edit now)
+  expect tap.sale?.doubtful == 4_000_000 and tap.sale?.remaining_ml() == 98
+  expect (tap.totals.suspect_ml(), tap.totals.leaked) == (52, 0) and tap.totals.is_leaking
+}

@@ -330,7 +330,7 @@ pub fn report_leaks(config: Config, curve: Curve, calls: [Call]) -> ProofOnly<Bo
   spec var lost = 0
   spec var alarms = 0
   for call in calls {
-    invariant driver.config == config and driver.totals.leaked_since_sale() == lost
+    invariant driver.config == config and driver.totals.alarm_tally() == lost
 
     spec before = driver.totals
     spec suspect = if call is :event(:pulse(at)) { driver.suspect_worth(at) } else { 0 }
@@ -373,7 +373,7 @@ pub fn balance_books(config: Config, curve: Curve, calls: [Call]) -> ProofOnly<B
   claim result
 
   var driver = Dispenser(config, curve)
-  if accounts(driver.totals) != (0, 0, 0, 0, 0) { return proof_only(false) }
+  if accounts(driver.totals) != (0, 0, 0, 0, 0, 0) { return proof_only(false) }
   spec var pulses = 0
   spec var charged_ml = 0
   for call in calls {
@@ -396,6 +396,13 @@ pub fn balance_books(config: Config, curve: Curve, calls: [Call]) -> ProofOnly<B
   )
 }
 
-fn accounts(totals: Totals) -> (Int, Int, Int, Int, Int) {
-  (totals.sale_pulses, totals.air_pulses, totals.leak_pulses, totals.delivered, totals.leaked)
+fn accounts(totals: Totals) -> (Int, Int, Int, Int, Int, Int) {
+  (
+    totals.sale_pulses,
+    totals.air_pulses,
+    totals.leak_pulses,
+    totals.delivered,
+    totals.leaked,
+    totals.suspect,
+  )
 }

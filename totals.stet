@@ -14,10 +14,15 @@ pub type Totals {
   pub readonly delivered: Nanoliters = 0,
   pub readonly leaked: Nanoliters = 0,
 
+  // What the suspect pulses are worth. They're booked as air, but may be water that leaked.
+  pub readonly suspect: Nanoliters = 0,
+
   // Whether the leak alarm is on, and how many times it has come on.
   pub readonly is_leaking: Bool = false,
   pub readonly leaks: Int = 0,
-  leaked_before_last_sale: Nanoliters = 0,
+
+  // What the leakage and the suspect pulses are worth, since a can last got water.
+  lost_since_sale: Nanoliters = 0,
 
   // These count the receipts that have been collected.
   pub readonly fills: Int = 0,
@@ -38,6 +43,12 @@ pub fn Totals.leaked_ml(self) -> Int {
   @leaked / nanoliters_per_ml
 }
 
+pub fn Totals.suspect_ml(self) -> Int {
+  claim result * 1_000_000 <= @suspect < (result + 1) * 1_000_000
+
+  @suspect / nanoliters_per_ml
+}
+
 internal fn empty() -> Totals { Totals {} }
 
 internal fn Totals.add_pulse(edit self, account: Account, config: Config) {
@@ -46,19 +57,29 @@ internal fn Totals.add_pulse(edit self, account: Account, config: Config) {
     :sale(volume) => {
       @sale_pulses = plus(@sale_pulses, 1)
       @delivered = plus(@delivered, volume)
-      @leaked_before_last_sale = @leaked
+      @lost_since_sale = 0
       @is_leaking = false
     }
     :air => @air_pulses = plus(@air_pulses, 1)
     :leakage(volume) => {
       @leak_pulses = plus(@leak_pulses, 1)
       @leaked = plus(@leaked, volume)
-      tolerance = Int(config.leak_alarm_ml) * nanoliters_per_ml
-      if not @is_leaking and @leaked - @leaked_before_last_sale > tolerance {
-        @is_leaking = true
-        @leaks = plus(@leaks, 1)
-      }
+      @add_loss(volume, config)
     }
+  }
+}
+
+// Notes that a pulse of air may really have been this much leakage.
+internal fn Totals.add_suspect(edit self, volume: PulseVolume, config: Config) {
+  @suspect = plus(@suspect, volume)
+  @add_loss(volume, config)
+}
+
+fn Totals.add_loss(edit self, volume: PulseVolume, config: Config) {
+  @lost_since_sale = plus(@lost_since_sale, volume)
+  if not @is_leaking and @lost_since_sale > Int(config.leak_alarm_ml) * nanoliters_per_ml {
+    @is_leaking = true
+    @leaks = plus(@leaks, 1)
   }
 }
 
@@ -69,4 +90,4 @@ internal fn Totals.add_receipt(edit self, receipt: Receipt) {
 }
 
 // This lets proved.stet compare the private field with what really happened.
-internal spec fn Totals.leaked_since_sale(self) -> Int { @leaked - @leaked_before_last_sale }
+internal spec fn Totals.alarm_tally(self) -> Int { @lost_since_sale }

@@ -99,6 +99,10 @@ fn Model.booked_nl(self, is_counted: fn(Account) -> Bool) -> Int {
 
 fn Model.can_nl(self) -> Int { @booked_nl(account => account == :sale(@customer)) }
 
+fn Model.suspect_nl(self) -> Int {
+  @bookings.sum(booking => if booking.is_suspect { booking.nl } else { 0 })
+}
+
 fn Model.is_past_allowance(self) -> Bool {
   @doubtful_nl > Int(config.doubtful_allowance_ml) * 1_000_000
 }
@@ -163,6 +167,8 @@ fn Model.see(edit self, valve: Valve, driver: Dispenser) {
   expect driver.sale?.remaining() == @order.map(ml => max(ml * 1_000_000 - @can_nl(), 0))
   expect driver.totals.air_pulses == @bookings.count(booking => booking.account is :air)
   expect driver.totals.leaked == @booked_nl(account => account is :leakage)
+  expect driver.totals.suspect == @suspect_nl()
+  expect driver.totals.suspect_ml() == @suspect_nl() / 1_000_000
   expect driver.totals.delivered == @booked_nl(account => account is :sale(_))
   expect (driver.totals.is_leaking, driver.totals.leaks) == (@is_leaking(), @alarms)
   if driver.sale is some(fill) { expect fill.interruption == @interruptions.get(@customer) }
