@@ -51,6 +51,17 @@ test "a fill that no meter could give is named" {
   expect calibrate([good, bad]) fails :impossible(1)
 }
 
+fn with_middle_fill(measured_ml: Int) -> List<TestFill> {
+  [fill_at(5_000, 22_000), fill_at(25_000, measured_ml), fill_at(50_000, 24_000)]
+}
+
+test "a mistyped weight is refused" {
+  expect calibrate(with_middle_fill(each(22, 5_999))) fails _
+  expect calibrate(with_middle_fill(220_000)) fails _
+  expect calibrate(with_middle_fill(6_000)).pulse_volume(25_000) == 600_000
+  expect calibrate(with_middle_fill(0)) fails :impossible(1)
+}
+
 type Hundredths = Int where 1 <= it <= max_pulse_volume / 10_000
 
 test "a pulse is never worth more or less than every fill says" (

@@ -300,3 +300,21 @@ test "a paused fill's coasting pulses are doubtful until the valve has shut, and
   expect tap.sale?.doubtful == 4_000_000 and tap.sale?.remaining_ml() == 98
   expect (tap.totals.suspect_ml(), tap.totals.leaked) == (52, 0) and tap.totals.is_leaking
 }
+
+test "a weight that's over four times the count, or under a quarter of it, makes no test fill" {
+  var tap = Dispenser(long_coast, Curve.flat(2_000_000)), now: Time = 0
+  _ = tap.start(20_000, now)
+  _ = tap.pulses(10_020, 10 * ms, edit now)
+  _ = tap.wait_for_valve(edit now)
+  receipt = tap.collect() else panic("the fill didn't finish")
+  expect receipt.delivered_ml == 20_040
+
+  for measured_ml in [5_010, 20_000, 80_160] {
+    expect receipt.as_test_fill(measured_ml)
+      == TestFill { pulses: 10_020, micros: 100_200 * ms, measured_ml }
+  }
+
+  for measured_ml in [20, 5_009, 80_161, Int.max_value(), 0, -20_000, Int.min_value()] {
+    expect receipt.as_test_fill(measured_ml) is none
+  }
+}
