@@ -20,6 +20,13 @@ CalibrationError is Shown {
 
 // Makes a curve from fills in any order. Each rate that was tested gets a point, if there's room.
 pub fn calibrate(fills: [TestFill]) -> Curve fails CalibrationError {
+  spec are_possible = fills.size > 0 and every fill in fills { fill.is_possible() }
+  spec agree = every a in fills {
+    every b in fills { a.pulse_nl() <= 4 * b.pulse_nl() }
+  }
+
+  claim succeeds == (are_possible and agree)
+
   if fills.is_empty() { fail :no_fills }
   var points = List<Point>()
   for index, fill in fills {
@@ -67,4 +74,18 @@ fn drop_least_needed(edit points: List<Point>) {
 
   least = misses.find_min_by(miss => miss) else panic("there's a point between the ends")
   _ = points.remove(least + 1)
+}
+
+// The claims are written in these terms, which are never compiled.
+
+// The volume of its average pulse, to the nearest nanoliter.
+spec fn TestFill.pulse_nl(self) -> Int {
+  @measured_ml.mul_div(1_000_000, @pulses, :half_even) else 0
+}
+
+spec fn TestFill.is_possible(self) -> Bool {
+  @pulses > 0
+    and @micros > 0
+    and @micros / @pulses <= units.max_period
+    and 1 <= @pulse_nl() <= units.max_pulse_volume
 }

@@ -60,6 +60,10 @@ pub type Receipt {
 // Makes this fill a test fill, given what was really in the can. Returns none if it was interrupted
 // or had air in it, since the pulses that were counted may then not be those that filled the can.
 pub fn Receipt.as_test_fill(self, measured_ml: Int) -> TestFill? {
+  spec is_plausible = measured_ml <= 4 * @delivered_ml and @delivered_ml <= 4 * measured_ml
+
+  claim (result is not none) == (@interruption is none and @air_pulses <= 0 and is_plausible)
+
   if @interruption is not none or @air_pulses > 0 { return none }
   TestFill { pulses: @water_pulses, micros: @flow_micros, measured_ml }
 }
