@@ -6,7 +6,6 @@
 - **Should a flow that's slower than any test fill pause the fill?** It goes on, and is undercounted. Calibrated down to 1.5 liters a minute, the simulated kiosk pours 21 liters for an order of 20 at 1 liter a minute, 24 at 0.5 and 31 at 0.3.
 - **Should a race be forgotten once the meter has been at rest?** Its coasting pulses wait for the next customer, even hours later, who gets about 100 ml free. At 0.6 liters a minute they outlast `dry_micros`, so a fill of clear water pauses for `air`. Forgetting them would let more slow air be charged for.
 - **Should pressing pause keep the reason of a fill that paused itself?** It now becomes `requested`, so the receipt no longer shows that the main failed.
-- **Should `calibrate` refuse a fill that's far from the others or from the data sheet?** It takes any figures that a curve can hold, so 20 typed for 20,000 ml makes each pulse count for a thousandth of its water.
 
 ## Rules that must always hold
 1. I'm never charged for a pulse that was classified as air, and a doubtful or suspect pulse is still air.
@@ -35,5 +34,6 @@
 - A pulse whose time is before the last one's is air.
 - The leak alarm doesn't stop sales.
 - A curve has at most eight points. Test fills within an eighth of each other's rate are averaged. If there are still too many rates, it keeps the slowest and the fastest, and leaves out those nearest to the line between their neighbors.
+- A test fill's volume per pulse is rounded to the nearest nanoliter, and a half to the even one, before fills are compared.
 - The curve can't be changed during a sale.
 - An order is 1 to 4,294,967,295 ml, and a pulse is at most 10 liters, so that the integer arithmetic fits.

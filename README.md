@@ -50,10 +50,16 @@ This prints `20042 ml delivered, 20000 ml charged`. The extra is the overfill, 2
 
 Times are microseconds on a clock that doesn't wrap, so widen a 32-bit timer first. Calls mustn't overlap, so mask the meter's interrupt around the others.
 
-**To calibrate,** begin with `Curve.flat(nanoliters_per_pulse)` from the meter's data sheet. Fill a whole can at each of five or more steady rates, weigh it, and keep `receipt.as_test_fill(measured_ml)`. Then call `driver.set_curve(calibrate(fills))`, and save the fills for the next start. The driver can't tell that a calibration is poor, so:
+**To calibrate,** begin with `Curve.flat(nanoliters_per_pulse)` from the meter's data sheet. Fill a whole can at each of five or more steady rates, weigh it, and keep `receipt.as_test_fill(measured_ml)`. Then call `driver.set_curve(calibrate(fills))`, and save the fills for the next start. The driver only notices a gross mistake, so:
 - Spread the rates from the slowest flow that the kiosk sees to the fastest. The curve is level beyond its ends, so a slower flow overfills.
 - Don't stop at two, as the short example above does. On the simulated kiosk, that leaves a can up to about 100 ml short at the rates between them.
 - Weigh to within half the overfill, which is 20 ml in a 20-liter can, and check that the valve doesn't drip into the can first.
+
+**A mistyped weight** is refused in two places, and exactly four times passes in both:
+- `as_test_fill` gives none if `measured_ml` is more than four times the receipt's `delivered_ml`, or less than a quarter of it. It also gives none for a fill that was interrupted or had air in it. A curve that's itself that far out gets true weights refused, so go back to the data sheet's.
+- `calibrate` fails with `inconsistent(smallest, largest)` if one fill's volume per pulse is more than four times another's. Those are positions in your list, from 0, each the first among equals. `no_fills` and `impossible(position)` come first.
+
+Smaller slips get through, as do hand-written fills that are all wrong alike.
 
 **To try it without hardware,** `import kiosk/fairmeasure/simulation` has a `Kiosk` with mains, a valve and a meter. The demo calibrates one, and serves customers through changing pressure, air, a pause and a leak:
 
@@ -87,7 +93,9 @@ These hold for any pulses, times and button presses. "Water" and "air" here are 
 - Every pulse is booked to exactly one of a sale, air or leakage, and no other call changes those accounts. The total charged is the sum of the receipts, and never more than the total delivered.
 - A sale's or a leak's pulse is booked at what your curve gives for the time since the last pulse. That time counts as a minute if it's longer, or if the pulse is the first. Only `set_curve` changes the curve, and only between sales.
 - A curve passes through its points, stays within two nanoliters of the straight lines between them, and is level beyond its ends.
-- After `pause`, or once a fill has paused itself, the valve stays shut until `resume`, even if a top-up was due. A tick after the closing time finds the fill paused, or finished if its can is full or it was canceled.
+- `as_test_fill` gives a test fill exactly if the receipt shows no interruption and no air, and the weight is from a quarter of its `delivered_ml` to four times it.
+- `calibrate` refuses a list exactly if it's empty, has a fill that no curve can hold, or has one whose volume per pulse is more than four times another's. The error is `inconsistent` exactly if that last is its only fault.
+ a fill has paused itself, the valve stays shut until `resume`, even if a top-up was due. A tick after the closing time finds the fill paused, or finished if its can is full or it was canceled.
 - After `cancel`, nothing opens the valve for that fill again, and a tick after the closing time makes its receipt ready.
 - Pausing and resuming don't change what remains. Once the valve has shut for a pause, no pulse changes it either, and the fill can always be resumed.
 - A fill that isn't canceled doesn't finish until its whole order has been counted.
@@ -105,7 +113,7 @@ The proofs stop at the driver's answers. Calling `tick`, keeping calls from over
 
 ## What's only tested
 - That the counted water matches the real water. Whole fills are run on the simulated kiosk, whose 20-liter cans come out full and typically under 100 ml over. Nothing has run on real hardware.
-- How `calibrate` turns test fills into a curve's points, and the counts of pulses and the time that a receipt gives for a test fill.
+- How `calibrate` turns test fills into a curve's points, which fills its errors name, and the counts of pulses and the time that a receipt gives for a test fill.
 - The prediction, how it's learned, and that a fill with flowing water reaches its end.
 - How much real water a sputtering main adds, and how much air passes for water.
 - That the interrupt uses only integers. test/integers_only.sh builds `pulse` and `tick` for x86-64, and fails if they or anything that they call, short of a panic's handler, use a floating-point register. It needs `ar`, `nm` and `objdump`, and doesn't look at other processors' code.

@@ -6,14 +6,18 @@ import ./units { Period, PulseVolume, nanoliters_per_ml }
 pub data TestFill { pulses: Int, micros: Int, measured_ml: Int }
 
 // A fill is `impossible` if a figure isn't positive, or if its average pulse is outside what a
-// curve can hold. The number is its position in the list.
-pub type CalibrationError = no_fills | impossible(Int)
+// curve can hold. The number is its position in the list. Fills are `inconsistent` if one's volume
+// per pulse is over four times another's. The numbers are the positions of the smallest and the
+// largest, each the first among equals.
+pub type CalibrationError = no_fills | impossible(Int) | inconsistent(smallest: Int, largest: Int)
 
 CalibrationError is Shown {
   fn text(self) -> Text {
     match self {
       :no_fills => "calibration needs at least one test fill"
       :impossible(index) => "test fill {index} isn't one that a water meter could give"
+      :inconsistent(smallest, largest) =>
+        "test fill {largest} has over four times the volume per pulse of test fill {smallest}"
     }
   }
 }
@@ -26,6 +30,7 @@ pub fn calibrate(fills: [TestFill]) -> Curve fails CalibrationError {
   }
 
   claim succeeds == (are_possible and agree)
+  claim (fails :inconsistent(_, _)) == (are_possible and not agree)
 
   if fills.is_empty() { fail :no_fills }
   var points = List<Point>()
@@ -33,11 +38,20 @@ pub fn calibrate(fills: [TestFill]) -> Curve fails CalibrationError {
     points.push(average_pulse(fill) else fail :impossible(index))
   }
 
+  smallest = points.find_min_by(point => point.volume) else panic("there's a fill")
+  largest = points.find_max_by(point => point.volume) else panic("there's a fill")
+  if are_far_apart(points[smallest].volume, points[largest].volume) {
+    fail :inconsistent(smallest, largest)
+  }
+
   points.sort_by(point => point.period)
   var rates = pool_repeats(points)
   while rates.size > max_points { drop_least_needed(edit rates) }
   curve.through(rates)
 }
+
+// Whether either volume is over four times the other, which is taken for a mistyped figure.
+internal fn are_far_apart(a: Int, b: Int) -> Bool { a > 4 * i128(b) or b > 4 * i128(a) }
 
 fn average_pulse(fill: TestFill) -> Point? {
   if fill.pulses <= 0 or fill.micros <= 0 { return none }

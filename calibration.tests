@@ -56,10 +56,55 @@ fn with_middle_fill(measured_ml: Int) -> List<TestFill> {
 }
 
 test "a mistyped weight is refused" {
-  expect calibrate(with_middle_fill(each(22, 5_999))) fails _
-  expect calibrate(with_middle_fill(220_000)) fails _
+  expect calibrate(with_middle_fill(each(22, 5_999))) fails :inconsistent(1, 2)
+  expect calibrate(with_middle_fill(220_000)) fails :inconsistent(0, 1)
   expect calibrate(with_middle_fill(6_000)).pulse_volume(25_000) == 600_000
   expect calibrate(with_middle_fill(0)) fails :impossible(1)
+}
+
+test "fills are compared in whole nanoliters, before repeats are averaged" {
+  small = TestFill { pulses: 10_000_000, micros: 90_000_000_000, measured_ml: 10_000 }
+  expect calibrate([small, TestFill { ..small, measured_ml: 40_004 }]).pulse_volume(0) == 2_500
+  expect calibrate([small, TestFill { ..small, measured_ml: 40_006 }]) fails :inconsistent(0, 1)
+}
+
+test "an impossible fill is named first, even if those before it disagree" {
+  expect calibrate(with_middle_fill(22) + [fill_at(9_000, 0)]) fails :impossible(3)
+}
+
+test "the message for fills that disagree says which is the larger" {
+  expect "{CalibrationError.inconsistent(smallest: 1, largest: 2)}"
+    == "test fill 2 has over four times the volume per pulse of test fill 1"
+}
+
+// There are few of these, so that fills often tie.
+type Liters = Int where 1 <= it <= 9
+
+test "a refusal names the first of the smallest fills and the first of the largest" (
+  first: (Period, Liters),
+  rest: [(Period, Liters)],
+) {
+  fills = ([first] + rest).map(((period, liters)) => fill_at(max(period, 1), 1_000 * liters))
+  weights = fills.map(fill => fill.measured_ml)
+  sorted = weights.sorted()
+  (least, most) = (sorted[0], sorted[sorted.size - 1])
+  _ = calibrate(fills) catch e {
+    expect most > 4 * least
+    expect e is :inconsistent(smallest, largest)
+      and weights.find(least) == smallest
+      and weights.find(most) == largest
+    return
+  }
+
+  expect most <= 4 * least
+}
+
+// Raises any weight that's under a quarter of the largest. Fills that have the same number of
+// pulses then agree, and those that already did are unchanged.
+fn made_to_agree(fills: [TestFill]) -> List<TestFill> {
+  heaviest = fills.max_by(fill => fill.measured_ml) else return []
+  least = heaviest.measured_ml.ceil_div(4)
+  fills.map(fill => TestFill { ..fill, measured_ml: max(fill.measured_ml, least) })
 }
 
 type Hundredths = Int where 1 <= it <= max_pulse_volume / 10_000
@@ -70,9 +115,9 @@ test "a pulse is never worth more or less than every fill says" (
   at: Period,
 ) {
   // With 100 pulses, the milliliters in a fill are the hundredths of one in a pulse.
-  fills = ([first] + rest).map(((period, measured_ml)) => {
+  fills = made_to_agree(([first] + rest).map(((period, measured_ml)) => {
     TestFill { pulses: 100, micros: max(100 * period, 1), measured_ml }
-  })
+  }))
 
   volume = calibrate(fills).pulse_volume(at)
   expect fills.any(fill => fill.measured_ml * 10_000 <= volume)
@@ -113,10 +158,13 @@ test "a meter that a curve can describe is recovered exactly, however many rates
 ) {
   // Its line bends at up to six of the rates, which makes eight points with its ends.
   periods = distinct_periods(steps)
-  fills = periods[..count].map(period => {
-    bent = bends.sum(((index, change)) => change * max(period - periods[index], 0))
-    exact_fill(period, max_pulse_volume / 2 + slope * period + bent)
+  heights = periods[..count].map(period => {
+    slope * period + bends.sum(((index, change)) => change * max(period - periods[index], 0))
   })
+
+  // Its lowest point is half the largest pulse, so that even the steepest meter's fills agree.
+  lift = max_pulse_volume / 2 - (heights.min() else panic("there's a rate"))
+  fills = List.filled_by(count, i => exact_fill(periods[i], heights[i] + lift))
 
   meter = calibrate(fills)
   for index, fill in fills {
@@ -131,8 +179,11 @@ test "whatever the meter, the curve reaches the fastest and the slowest rate tha
   volumes: [PulseVolume; most_rates],
 ) {
   periods = distinct_periods(steps)
-  meter = calibrate(List.filled_by(count, i => exact_fill(periods[i], volumes[i])))
-  for end in [0, count - 1] { expect meter.pulse_volume(periods[end]) == volumes[end] }
+  fills = made_to_agree(List.filled_by(count, i => exact_fill(periods[i], volumes[i])))
+  meter = calibrate(fills)
+  for end in [0, count - 1] {
+    expect meter.pulse_volume(periods[end]) == fills[end].measured_ml
+  }
 }
 
 test "any figures give a curve or a refusal" (fills: [TestFill]) {

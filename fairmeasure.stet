@@ -42,7 +42,8 @@ Refusal is Shown {
   }
 }
 
-// Makes a curve from test fills, in any order. Fills at about the same rate are averaged.
+// Makes a curve from test fills, in any order. Fills at about the same rate are averaged. It fails
+// with `inconsistent` if one fill's volume per pulse is over four times another's.
 pub fn calibrate(fills: [TestFill]) -> Curve fails CalibrationError { calibration.calibrate(fills) }
 
 // It's unique because a copy would go on counting for the same customer, and give a second receipt.

@@ -253,10 +253,10 @@ test "a doubtful pulse is worth what the curve gives for its period" {
   var tap = wary_kiosk(), now: Time = 0
   tap.set_curve(calibrate([
     TestFill { pulses: 1, micros: 10 * ms, measured_ml: 1 },
-    TestFill { pulses: 1, micros: 50 * ms, measured_ml: 5 },
+    TestFill { pulses: 1, micros: 40 * ms, measured_ml: 4 },
   ]))
 
-  (period, allowed) = each((10 * ms, 10), (20 * ms, 5), (50 * ms, 2))
+  (period, allowed) = each((10 * ms, 10), (20 * ms, 5), (40 * ms, 2))
   _ = tap.start(100, now)
   _ = tap.pulses(2, 1 * ms, edit now)
   expect tap.pulses(allowed, period, edit now) == :open

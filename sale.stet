@@ -1,5 +1,5 @@
 // One customer's fill, from the order to the receipt.
-import ./calibration { TestFill }
+import ./calibration { TestFill, are_far_apart }
 import ./config { Config }
 import ./units { Nanoliters, Order, Period, PulseVolume, Time, nanoliters_per_ml, plus }
 
@@ -59,12 +59,14 @@ pub type Receipt {
 
 // Makes this fill a test fill, given what was really in the can. Returns none if it was interrupted
 // or had air in it, since the pulses that were counted may then not be those that filled the can.
+// It's also none if `measured_ml` is over four times `delivered_ml`, or under a quarter of it.
 pub fn Receipt.as_test_fill(self, measured_ml: Int) -> TestFill? {
   spec is_plausible = measured_ml <= 4 * @delivered_ml and @delivered_ml <= 4 * measured_ml
 
   claim (result is not none) == (@interruption is none and @air_pulses <= 0 and is_plausible)
 
   if @interruption is not none or @air_pulses > 0 { return none }
+  if are_far_apart(measured_ml, @delivered_ml) { return none }
   TestFill { pulses: @water_pulses, micros: @flow_micros, measured_ml }
 }
 
