@@ -318,3 +318,22 @@ test "a weight that's over four times the count, or under a quarter of it, makes
     expect receipt.as_test_fill(measured_ml) is none
   }
 }
+
+test "pause keeps the reason of a fill that stopped for no water, until something else stops it" {
+  var tap = Dispenser(long_coast, Curve.flat(2_000_000))
+  _ = tap.start(1_000, 0)
+  expect tap.tick(10_000 * ms) == :closed and tap.pause(11_000 * ms) == :closed
+  var now: Time = 13_000 * ms
+  expect tap.tick(now) == :closed and tap.sale?.phase == :paused(:no_water)
+  expect tap.pause(now) == :closed and tap.sale?.phase == :paused(:no_water)
+
+  reason = each(Interruption.no_water, Interruption.canceled, Interruption.requested)
+  _ = if reason is :canceled { tap.cancel(now) } else { tap.resume(now) }
+  if reason is :requested {
+    expect tap.pause(now) == :closed and tap.resume(now) == :open
+  }
+
+  while tap.valve() is :open { _ = tap.pulses(1, 10 * ms, edit now) }
+  _ = tap.wait_for_valve(edit now)
+  expect tap.collect()?.interruption == reason
+}
