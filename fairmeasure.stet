@@ -225,7 +225,11 @@ pub fn Dispenser.start(edit self, ordered_ml: Order, now: Time) -> Valve fails R
 pub fn Dispenser.pause(edit self, now: Time) -> Valve {
   claim is_same_fill(old @sale, @sale) and identical(@totals, old @totals)
   claim result == :closed and @valve() == :closed
-  claim has_stopped(old @sale, @sale, :requested, now)
+  claim if (old @sale) is some(fill) and is_held(fill) {
+    identical(self, old self)
+  } else {
+    has_stopped(old @sale, @sale, :requested, now)
+  }
 
   if edit @sale is some(fill) { fill.interrupt(:requested, now) }
   @valve()

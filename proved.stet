@@ -99,15 +99,21 @@ pub fn pause_and_wait(edit driver: Dispenser, now: Time, events: [Event], later:
     and later - max(now, fill.switched_at) >= driver.config.closing_micros
   require events.all(event => event is not :resume(_))
 
+  spec reason = match (old driver.sale)?.phase {
+    some(:closing(some(earlier)) | :paused(earlier)) => earlier
+    else => :requested
+  }
+
   claim result
   claim driver.sale is some(fill)
-    and fill.phase == if is_owed_water(fill) { :paused(:requested) } else { :finished }
+    and fill.phase == if is_owed_water(fill) { :paused(reason) } else { :finished }
 
   if driver.pause(now) is :open { return false }
   for event in events {
     invariant driver.sale is some(fill)
       and later - fill.switched_at >= driver.config.closing_micros
-      and (fill.phase is :closing(some(:requested)) | :paused(:requested)
+      and (fill.phase == :closing(reason)
+        or fill.phase == :paused(reason)
         or not is_owed_water(fill))
 
     apply(edit driver, event)
@@ -138,15 +144,20 @@ pub fn cancel_and_collect(edit driver: Dispenser, now: Time, events: [Event], la
   driver.tick(later) is :closed and driver.collect() is not none
 }
 
-// A fill that paused itself waits for `resume` too, even if the water comes back.
+// A fill that paused itself waits for `resume` too, even if the water comes back. Until
+// then it keeps its reason, however often pause is pressed, unless it's canceled.
 pub fn stay_held(edit driver: Dispenser, events: [Event]) -> Bool {
   require driver.sale?.phase is some(:closing(some(_)) | :paused(_))
   require events.all(event => event is not :resume(_))
 
   claim result
+  claim driver.sale?.interruption == (old driver.sale)?.interruption
+    or events.any(event => event is :cancel(_))
 
-  for event in events {
+  for index, event in events {
     invariant driver.sale is some(fill) and (is_held(fill) or fill.phase is :finished)
+    invariant driver.sale?.interruption == (old driver.sale)?.interruption
+      or events[..index].any(past => past is :cancel(_))
 
     apply(edit driver, event)
     if driver.valve() is :open { return false }

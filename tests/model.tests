@@ -199,7 +199,7 @@ fn Model.step(edit self, edit driver: Dispenser, step: Step) {
       expect driver.start(ml, @now) fails :busy
     }
     :pause => {
-      @stop(:requested)
+      if @stopped_for is not some(:air | :no_water) { @stop(:requested) }
       @is_held = true
       @see(driver.pause(@now), driver)
     }
