@@ -5,7 +5,6 @@
 - **Should there be a smallest order or top-up?** Slow air passes for water, so on a main full of air, simulated orders of up to 118 ml finish with an empty cup, a full charge and no interruption. A can that's resumed near its end can finish 97 ml short. Opening the valve far enough for air to race would catch these, but would overfill small orders.
 - **Should a flow that's slower than any test fill pause the fill?** It goes on, and is undercounted. Calibrated down to 1.5 liters a minute, the simulated kiosk pours 21 liters for an order of 20 at 1 liter a minute, 24 at 0.5 and 31 at 0.3.
 - **Should a race be forgotten once the meter has been at rest?** Its coasting pulses wait for the next customer, even hours later, who gets about 100 ml free. At 0.6 liters a minute they outlast `dry_micros`, so a fill of clear water pauses for `air`. Forgetting them would let more slow air be charged for.
-- **Should pressing pause keep the reason of a fill that paused itself?** It now becomes `requested`, so the receipt no longer shows that the main failed.
 
 ## Rules that must always hold
 1. I'm never charged for a pulse that was classified as air, and a doubtful or suspect pulse is still air.
@@ -17,6 +16,7 @@
 7. The interrupt uses only integers, and never allocates or loops without end.
 8. The valve is never open once more than the allowance of doubtful water has passed since my fill was started or last resumed. README.md says which pulses are doubtful.
 9. If more than the alarm's limit of leakage and suspect water has passed my shut valve since a can last got water, the alarm is on, and otherwise it's off. README.md says which pulses are suspect.
+10. Pressing pause never erases the reason for which my fill is already stopped.
 
 ## Other rules
 - The driver stores nothing through a power cut. A kiosk that wants a paused fill to survive one has to save the remaining amount itself, and order it again.
@@ -27,8 +27,8 @@
 - A can is full when it has its order and the overfill. One that's paused between the two stays paused with 0 ml remaining, until it's resumed or canceled.
 - A fill that paused itself waits for `resume`, even if the water comes back, since the can may have gone.
 - Pausing or canceling while the valve makes its last closing prevents a top-up.
-- So does passing the allowance, and the fill then pauses for air once the valve has shut. If the can is full by then, it finishes with no new interruption. A fill that was already stopping for a pause or a cancel keeps its reason.
-- A fill gives its latest interruption, so pressing pause on one that paused itself changes its reason to `requested`. The buttons do nothing to a fill that's full or canceled.
+- So does passing the allowance, and the fill then pauses for air once the valve has shut. If the can is full by then, it finishes with no new interruption. A pause or a cancel that comes before the valve has shut is the reason instead, even if the allowance was passed first.
+- A fill gives its latest interruption, so canceling it, or pausing it after it has resumed, replaces an earlier reason. The buttons do nothing to a fill that's full or canceled.
 - A fill is counted as interrupted if it was paused or canceled before its can was full, even if it then finished. A top-up isn't an interruption.
 - Nothing is known of the valve at the start, so the first can gets its whole overrun for free. A valve that jams wide open, a very short opening, a closing that has air in it or is cut short by `resume`, or one whose lag works out longer than `closing_micros`, teaches nothing. One that only drips may be taken for a slower valve.
 - A pulse whose time is before the last one's is air.

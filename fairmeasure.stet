@@ -222,6 +222,7 @@ pub fn Dispenser.start(edit self, ordered_ml: Order, now: Time) -> Valve fails R
 }
 
 // Stops the fill until it's resumed. This and `cancel` never fail, so a stop button always works.
+// A fill that's already closing or paused for `air` or `no_water` is left as it is.
 pub fn Dispenser.pause(edit self, now: Time) -> Valve {
   claim is_same_fill(old @sale, @sale) and identical(@totals, old @totals)
   claim result == :closed and @valve() == :closed

@@ -337,3 +337,21 @@ test "pause keeps the reason of a fill that stopped for no water, until somethin
   _ = tap.wait_for_valve(edit now)
   expect tap.collect()?.interruption == reason
 }
+
+test "pause keeps the reason of a fill that stopped for air" {
+  var tap = wary_kiosk(), now: Time = 0
+  _ = tap.start(100, now)
+  _ = tap.pulses(1, 10 * ms, edit now)
+  expect tap.race_then(6, edit now) == :closed
+  expect tap.pause(now) == :closed and tap.sale?.phase == :closing(:air)
+  _ = tap.wait_for_valve(edit now)
+  expect tap.pause(now) == :closed and tap.sale?.phase == :paused(:air)
+}
+
+test "a pause in an early closing is the fill's reason, since air hasn't stopped it yet" {
+  var now: Time = 0
+  var tap = closing_early_past_allowance(edit now)
+  expect tap.sale?.phase == :closing(none)
+  _ = tap.pause(now)
+  expect tap.wait_for_valve(edit now) == :closed and tap.sale?.phase == :paused(:requested)
+}

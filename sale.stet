@@ -89,6 +89,9 @@ pub fn Sale.remaining_ml(self) -> Int {
 // Whether the valve must stay shut for the rest of this sale.
 fn Sale.is_over(self) -> Bool { @poured >= @target or @interruption == :canceled }
 
+// Whether something has stopped the fill, though the valve may still be closing.
+fn Sale.is_stopped(self) -> Bool { @phase is :paused(_) | :closing(some(_)) }
+
 fn Sale.is_past_allowance(self, config: Config) -> Bool {
   @doubtful > Int(config.doubtful_allowance_ml) * nanoliters_per_ml
 }
@@ -147,8 +150,9 @@ internal fn Sale.add_doubt(edit self, volume: PulseVolume, at: Time, config: Con
 }
 
 // Stops the fill. If the valve is already closing, this keeps it from opening again for a top-up.
+// A fill that's already stopped keeps its reason, unless it's being canceled.
 internal fn Sale.interrupt(edit self, reason: Interruption, now: Time) {
-  if @is_over() { return }
+  if @is_over() or (@is_stopped() and reason is not :canceled) { return }
 
   match @phase {
     :pouring => {
@@ -156,7 +160,7 @@ internal fn Sale.interrupt(edit self, reason: Interruption, now: Time) {
       @switched_at = now
     }
     :closing(_) => @phase = :closing(reason)
-    :paused(_) => @phase = if reason is :canceled { :finished } else { :paused(reason) }
+    :paused(_) => @phase = :finished
     :finished => return
   }
 
@@ -166,8 +170,7 @@ internal fn Sale.interrupt(edit self, reason: Interruption, now: Time) {
 // Opens the valve again, even if it hasn't finished closing. Returns false if the fill isn't
 // paused, or if the can filled up as the valve closed.
 internal fn Sale.resume(edit self, now: Time) -> Bool {
-  is_stopped = @phase is :paused(_) | :closing(some(_))
-  if not is_stopped or @is_over() { return false }
+  if not @is_stopped() or @is_over() { return false }
   @doubtful = 0
   @open(now)
   true
