@@ -1,10 +1,7 @@
 # Notes
 
 ## Open questions
-- **Should racing pulses have a limit too?** They aren't doubtful, so the allowance misses water that passes while the rotor races. A simulated main at 15 liters a minute that repeats 9 seconds of froth (1 ms of air in every 6) and half a second of clear water pours about 16 liters more than is counted. We set no limit beyond `dry_micros`, since 4,000 racing pulses in a row mustn't interrupt a fill.
-- **Should there be a smallest order or top-up?** Slow air passes for water, so on a main full of air, simulated orders of up to 118 ml finish with an empty cup, a full charge and no interruption. A can that's resumed near its end can finish 97 ml short. Opening the valve far enough for air to race would catch these, but would overfill small orders.
-- **Should a flow that's slower than any test fill pause the fill?** It goes on, and is undercounted. Calibrated down to 1.5 liters a minute, the simulated kiosk pours 21 liters for an order of 20 at 1 liter a minute, 24 at 0.5 and 31 at 0.3.
-- **Should a race be forgotten once the meter has been at rest?** Its coasting pulses wait for the next customer, even hours later, who gets about 100 ml free. At 0.6 liters a minute they outlast `dry_micros`, so a fill of clear water pauses for `air`. Forgetting them would let more slow air be charged for.
+None.
 
 ## Rules that must always hold
 1. I'm never charged for a pulse that was classified as air, and a doubtful or suspect pulse is still air.

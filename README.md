@@ -51,7 +51,7 @@ This prints `20042 ml delivered, 20000 ml charged`. The extra is the overfill, 2
 Times are microseconds on a clock that doesn't wrap, so widen a 32-bit timer first. Calls mustn't overlap, so mask the meter's interrupt around the others.
 
 **To calibrate,** begin with `Curve.flat(nanoliters_per_pulse)` from the meter's data sheet. Fill a whole can at each of five or more steady rates, weigh it, and keep `receipt.as_test_fill(measured_ml)`. Then call `driver.set_curve(calibrate(fills))`, and save the fills for the next start. The driver only notices a gross mistake, so:
-- Spread the rates from the slowest flow that the kiosk sees to the fastest. The curve is level beyond its ends, so a slower flow overfills.
+- Spread the rates from the slowest flow that the kiosk sees to the fastest. A flow that's slower than any test fill goes on, since a trickle may be all that there is that day. The curve is level beyond its ends, so that flow overfills. Calibrated down to 1.5 liters a minute, the simulated kiosk pours 21 liters for an order of 20 at 1 liter a minute, and 31 at 0.3.
 - Don't stop at two, as the short example above does. On the simulated kiosk, that leaves a can up to about 100 ml short at the rates between them.
 - Weigh to within half the overfill, which is 20 ml in a 20-liter can, and check that the valve doesn't drip into the can first.
 
@@ -72,7 +72,9 @@ Once a fill's doubtful pulses are worth more than `doubtful_allowance_ml`, which
 
 **So a can may exceed its count by the allowance, the pulse that passes it, and what comes through while the valve closes. Each resume allows that again,** so have someone look at the can first, and don't resume automatically. On the simulated kiosk, with at least 100 ms of water between bursts of air, the excess is under 1,500 ml at 15 liters a minute, and under 2,000 ml at 40.
 
-That limit leaves out water that passes while the rotor races, as in a fine froth. Only the 10 seconds with no water stop that, and they begin again whenever water is counted, so froth can still add many liters.
+That limit leaves out water that passes while the rotor races, as in a fine froth. Froth gets no limit beyond `dry_micros`, the 10 seconds with no water. Those begin again whenever water is counted, so froth can still add many liters.
+
+A race isn't forgotten at rest, since that errs toward the customer. Its coasting pulses wait for the next flow, even hours later, and on the simulated kiosk that customer gets about 100 ml free. At 0.6 liters a minute they outlast `dry_micros`, so a fill of clear water pauses for `air`.
 
 ## The leak alarm
 Water that passes the shut valve is leakage. A pulse is *suspect* if it's booked as air, didn't itself race, and would have been leakage had it been water. It's worth what the curve gives for its period. It stays air, so nobody pays for it.
@@ -84,10 +86,10 @@ Racing pulses aren't suspect, so water that leaks while the rotor races doesn't 
 ## When air passes for water
 Air that's too slow to race, as when it blows through a valve that has barely opened, is counted and charged as water. If the rotor goes on to race, that's under 40 ml on the simulated kiosk, and the coasting pulses make up for it once water comes.
 
-If it never races, nothing makes up for it, and a valve that closes again at once can pass about 200 ml each time. That happens on a quick pause or cancel, and when little is left to pour. **So on a main full of air, an order of 100 ml can finish with an empty cup, and a can that's resumed near its end can finish about 100 ml short.** Both are charged in full.
+If it never races, nothing makes up for it, and a valve that closes again at once can pass about 200 ml each time. That happens on a quick pause or cancel, and when little is left to pour. **So on a main full of air, an order of 100 ml can finish with an empty cup, and a can that's resumed near its end can finish about 100 ml short.** Both are charged in full. There's no smallest order or top-up. The kiosk chooses what sizes to sell.
 
 ## What's proved
-These hold for any pulses, times and button presses. "Water" and "air" here are what the driver took each pulse for, which the two sections above show can be wrong.
+These hold for any pulses, times and button presses. "Water" and "air" here are what the driver took each pulse for, which the sections above show can be wrong.
 - A pulse that's classified as air adds nothing to the can or the charge. It's air exactly if it came sooner than `racing_period` after the last, or is one of the `coasting_pulses` after such a pulse.
 - A customer is never charged for more than they ordered, or for more than the water booked to their sale.
 - Every pulse is booked to exactly one of a sale, air or leakage, and no other call changes those accounts. The total charged is the sum of the receipts, and never more than the total delivered.
