@@ -97,7 +97,7 @@ These hold for any pulses, times and button presses. "Water" and "air" here are 
 - A curve passes through its points, stays within two nanoliters of the straight lines between them, and is level beyond its ends.
 - `as_test_fill` gives a test fill exactly if the receipt shows no interruption and no air, and the weight is from a quarter of its `delivered_ml` to four times it.
 - `calibrate` refuses a list exactly if it's empty, has a fill that no curve can hold, or has one whose volume per pulse is more than four times another's. The error is `inconsistent` exactly if that last is its only fault.
- a fill has paused itself, the valve stays shut until `resume`, even if a top-up was due. A tick after the closing time finds the fill paused, or finished if its can is full or it was canceled.
+- After `pause`, or once a fill has paused itself, the valve stays shut until `resume`, even if a top-up was due. A tick after the closing time finds the fill paused, or finished if its can is full or it was canceled.
 - `pause` changes nothing in a fill that's already closing or paused for `air`, `no_water` or an earlier pause. Until `resume`, only `cancel` changes that fill's reason.
 - After `cancel`, nothing opens the valve for that fill again, and a tick after the closing time makes its receipt ready.
 - Pausing and resuming don't change what remains. Once the valve has shut for a pause, no pulse changes it either, and the fill can always be resumed.
