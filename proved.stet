@@ -54,7 +54,7 @@ pub fn wait_then_resume(edit driver: Dispenser, events: [Event], now: Time) -> B
   claim driver.sale?.remaining() == (old driver.sale)?.remaining()
 
   for event in events {
-    invariant driver.sale?.phase is some(:paused(_))
+    invariant driver.sale?.phase is some(:paused(_))  // None of these events ends the pause.
     invariant fairmeasure.is_same_fill(old driver.sale, driver.sale)  // The can gains nothing.
 
     apply(edit driver, event)
@@ -79,6 +79,7 @@ pub fn stay_within_allowance(
   _ = driver.start(ordered_ml, now) catch _ { return proof_only(0) }
   spec var doubtful = 0
   for event in events {
+    // The rule holds after each event, and not just after the last.
     invariant driver.valve() is :closed or doubtful <= allowance
     invariant driver.sale is some(fill) and fill.doubtful == doubtful
 
