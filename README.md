@@ -81,7 +81,7 @@ Water that passes the shut valve is leakage. A pulse is *suspect* if it's booked
 
 `totals.is_leaking` is true while leakage and suspect pulses together, since a can last got water, are worth more than `leak_alarm_ml`, which is 50 by default. Air alone may set it off, since a shut valve should pass nothing. To see why it's on, read `totals.leaked_ml()` and `totals.suspect_ml()`, which both count from when the driver was made, and round down.
 
-Racing pulses aren't suspect, so water that leaks while the rotor races doesn't count toward the alarm.
+Racing pulses aren't suspect, so water that leaks while the rotor races doesn't count toward the alarm. **A fine froth can hide a stuck valve.** With 1 ms of air in every 6, the simulated kiosk loses 12.5 liters in a minute with the alarm off.
 
 ## When air passes for water
 Air that's too slow to race, as when it blows through a valve that has barely opened, is counted and charged as water. If the rotor goes on to race, that's under 40 ml on the simulated kiosk, and the coasting pulses make up for it once water comes.
