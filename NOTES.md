@@ -1,7 +1,7 @@
 # Notes
 
 ## Open questions
-None.
+- Which allowance decides whether a restored fill "had passed its doubtful allowance", if the setting has changed? The new one does, since the ticket has every setting but the overfill apply at once. It only chooses between the reasons `air` and `power_cut`.
 
 ## Rules that must always hold
 1. I'm never charged for a pulse that was classified as air, and a doubtful or suspect pulse is still air.
@@ -14,9 +14,16 @@ None.
 8. The valve is never open once more than the allowance of doubtful water has passed since my fill was started or last resumed. README.md says which pulses are doubtful.
 9. If more than the alarm's limit of leakage and suspect water has passed my shut valve since a can last got water, the alarm is on, and otherwise it's off. README.md says which pulses are suspect.
 10. Pressing pause never erases the reason for which my fill is already stopped.
+11. A power cut never costs me water that I paid for. My restored fill has exactly the remaining amount that was saved, and the valve stays shut until I resume it.
+12. A write that's cut off loses only that record, however many cuts there are.
+13. Every rule that holds for a new driver holds for a restored one, and no bytes make restoring panic.
 
 ## Other rules
-- The driver stores nothing through a power cut. A kiosk that wants a paused fill to survive one has to save the remaining amount itself, and order it again.
+- Whether a record is sound doesn't depend on the settings, or on the slot that it's found in.
+- A record isn't sound if it counts more than 2^62 pulses, fills, alarms or records. No kiosk gets that far, and a restored driver needs room to go on counting.
+- The coasting pulses that were due come back, even if the new `coasting_pulses` is fewer. So does the lead, even if the new `closing_micros` is shorter.
+- A restored fill's `switched_at` is 0, since the old clock's times mean nothing.
+- A fill that was restored from before its valve had shut can't become a test fill, even if it's saved and restored again.
 - A pause has no time limit.
 - A canceled fill is charged for its counted water. Prices and refunds are the kiosk's business.
 - Water that passes in `closing_micros` after the valve is told to close belongs to the sale. Water after that is leakage, even during a pause, and isn't charged for.
@@ -26,7 +33,7 @@ None.
 - Pausing or canceling while the valve makes its last closing prevents a top-up.
 - So does passing the allowance, and the fill then pauses for air once the valve has shut. If the can is full by then, it finishes with no new interruption. A pause or a cancel that comes before the valve has shut is the reason instead, even if the allowance was passed first.
 - A fill gives its latest interruption, so canceling it, or pausing it after it has resumed, replaces an earlier reason. The buttons do nothing to a fill that's full or canceled.
-- A fill is counted as interrupted if it was paused or canceled before its can was full, even if it then finished. A top-up isn't an interruption.
+- A fill is counted as interrupted if it was paused, even by a power cut, or canceled before its can was full, even if it then finished. A top-up isn't an interruption.
 - Nothing is known of the valve at the start, so the first can gets its whole overrun for free. A valve that jams wide open, a very short opening, a closing that has air in it or is cut short by `resume`, or one whose lag works out longer than `closing_micros`, teaches nothing. One that only drips may be taken for a slower valve.
 - A pulse whose time is before the last one's is air.
 - The leak alarm doesn't stop sales.
