@@ -214,10 +214,11 @@ pub fn Dispenser.start(edit self, ordered_ml: Order, now: Time) -> Valve fails R
     @sale is some(fill) and fill.target == ordered_ml * 1_000 * (1_000 + @config.overfill_per_mille)
   }
 
+  claim if succeeds { @sale is some(fill) and fill.number == @totals.fills + 1 }
   claim identical(@totals, old @totals)
 
   if @sale is not none { fail :busy }
-  @sale = sale.start(ordered_ml, now, @config)
+  @sale = sale.start(units.plus(@totals.fills, 1), ordered_ml, now, @config)
   @valve()
 }
 
@@ -266,6 +267,7 @@ pub fn Dispenser.collect(edit self) -> Receipt? {
   claim if result is none { identical(self, old self) }
   claim if result is some(receipt) {
     (old @sale) is some(fill)
+      and receipt.number == fill.number
       and receipt.ordered_ml == fill.ordered_ml
       and receipt.delivered_ml == fill.poured / 1_000_000
       and receipt.charged_ml == min(receipt.delivered_ml, fill.ordered_ml)

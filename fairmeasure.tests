@@ -84,6 +84,18 @@ test "a canceled fill is charged for what it got, and is counted as interrupted"
   expect tap.collect()?.charged_ml == 20 and tap.totals.interrupted_fills == 1
 }
 
+test "fills and their receipts are numbered from 1, and a refused start takes no number" {
+  var tap = kiosk(), now: Time = 0
+  for number in 1..=3 {
+    _ = tap.start(100, now)
+    expect tap.start(100, now) fails :busy
+    expect tap.sale?.number == number
+    _ = tap.cancel(now)
+    _ = tap.wait_for_valve(edit now)
+    expect tap.collect()?.number == number
+  }
+}
+
 test "the buttons do nothing when there's no customer" {
   var tap = kiosk()
   expect tap.pause(0) == :closed and tap.cancel(0) == :closed and tap.collect() is none

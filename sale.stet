@@ -11,6 +11,8 @@ pub type Interruption = requested | no_water | air | canceled
 pub type Phase = pouring | closing(Interruption?) | paused(Interruption) | finished
 
 pub type Sale {
+  // Fills are numbered from 1, and a receipt has its fill's number.
+  pub readonly number: Int,
   pub readonly ordered_ml: Order,
 
   // The order, and a little more to cover the meter's error. The can is full when it has this.
@@ -46,6 +48,7 @@ pub type Sale {
   claim if @phase is :closing(some(reason)) | :paused(reason) { @interruption == reason }
 
 pub type Receipt {
+  pub readonly number: Int,
   pub readonly ordered_ml: Order,
   pub readonly delivered_ml: Int,
   pub readonly charged_ml: Int,
@@ -96,11 +99,11 @@ fn Sale.is_past_allowance(self, config: Config) -> Bool {
   @doubtful > Int(config.doubtful_allowance_ml) * nanoliters_per_ml
 }
 
-internal fn start(ordered_ml: Order, now: Time, config: Config) -> Sale {
+internal fn start(number: Int, ordered_ml: Order, now: Time, config: Config) -> Sale {
   claim result.target == ordered_ml * 1_000 * (1_000 + config.overfill_per_mille)
 
   target = ordered_ml * (1_000 + Int(config.overfill_per_mille)) * (nanoliters_per_ml / 1_000)
-  Sale { ordered_ml, target, switched_at: now, dry_since: now }
+  Sale { number, ordered_ml, target, switched_at: now, dry_since: now }
 }
 
 // Whether water that passes the meter at this time goes into the customer's can.
@@ -216,6 +219,7 @@ internal fn Sale.receipt(self) -> Receipt? {
   if @phase is not :finished { return none }
   delivered_ml = @delivered_ml()
   Receipt {
+    number: @number,
     ordered_ml: @ordered_ml,
     delivered_ml,
     charged_ml: min(delivered_ml, @ordered_ml),

@@ -8,7 +8,7 @@ const kiosk = Config {
 
 // A sale of 10 ml that has had 2.5 ml by the time 100.
 fn begun() -> Sale {
-  var sale = start(10, 0, kiosk)
+  var sale = start(1, 10, 0, kiosk)
   sale.add_water(100, 2_500_000, 100)
   sale
 }
@@ -82,7 +82,7 @@ test "a fill pauses itself when the water stops, and says whether air came inste
 }
 
 test "a test fill has the pulses and the time that water flowed, without the wait for a top-up" {
-  var sale = start(6, 1_000, kiosk)
+  var sale = start(1, 6, 1_000, kiosk)
   sale.add_water(900_000, 2_000_000, 1_300)
   sale.add_water(100, 2_000_000, 1_400, is_enough: true)
   sale.advance(2_400, kiosk)
@@ -106,7 +106,7 @@ test "a fill with air or a pause in it isn't a test fill" {
 }
 
 test "a can that has its order but not its overfill can still be paused and resumed" {
-  var sale = start(10, 0, Config { ..kiosk, overfill_per_mille: 100 })
+  var sale = start(1, 10, 0, Config { ..kiosk, overfill_per_mille: 100 })
   sale.add_water(100, 10_999_999, 100)
   expect sale.phase == :pouring and sale.remaining() == 0
 
@@ -123,7 +123,7 @@ test "a can that has its order but not its overfill can still be paused and resu
 }
 
 test "an early closing that delivers the order but not its overfill is topped up" {
-  var sale = start(10, 0, Config { ..kiosk, overfill_per_mille: 100 })
+  var sale = start(1, 10, 0, Config { ..kiosk, overfill_per_mille: 100 })
   sale.add_water(100, 10_500_000, 100, is_enough: true)
   sale.advance(1_100, kiosk)
   expect sale.phase == :pouring
@@ -131,7 +131,7 @@ test "an early closing that delivers the order but not its overfill is topped up
 
 test "neither water nor a top-up renews the allowance" {
   wary = Config { ..kiosk, doubtful_allowance_ml: 3 }
-  var sale = start(10, 0, wary)
+  var sale = start(1, 10, 0, wary)
   sale.add_doubt(3_000_000, 50, wary)
   sale.add_water(100, 2_000_000, 100, is_enough: true)
   sale.advance(1_100, wary)

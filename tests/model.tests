@@ -229,6 +229,7 @@ fn Model.collect(edit self, edit driver: Dispenser) {
   receipt = driver.collect() else return
   ordered_ml = @order else panic("a receipt came with no order")
   can_ml = @can_nl() / 1_000_000
+  expect receipt.number == @customer
   expect (receipt.ordered_ml, receipt.delivered_ml) == (ordered_ml, can_ml)
   expect receipt.charged_ml == if @is_canceled { min(can_ml, ordered_ml) } else { ordered_ml }
   expect @can_nl() >= ordered_ml * 1_100_000 or @is_canceled
