@@ -27,6 +27,9 @@ pub type PulseVolume = Int where 1 <= it <= max_pulse_volume
 // The milliliters that a customer has paid for.
 pub type Order = Int where 1 <= it <= 0xffff_ffff
 
+// One of the numbers that a saved record holds.
+pub type Figure = Int where it >= 0
+
 // Adds to a running total. One of nanoliters has room for nine billion liters, which is over 500
 // years of a tap that never closes.
 pub fn plus(total: Int, amount: Int) -> Int {
