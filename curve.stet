@@ -6,7 +6,7 @@
 
 part proofs/curve
 
-import ./units { Period, PulseVolume, max_period, max_pulse_volume }
+import ./units { Figure, Period, PulseVolume, max_period, max_pulse_volume }
 
 pub const max_points = 8
 
@@ -68,6 +68,30 @@ pub fn Curve.pulse_volume(self, period: Period) -> PulseVolume {
   segment = @segments[index]
   offset = (period - segment.from.period).clamp(0, segment.span)
   segment.from.volume + ((offset * segment.slope) >> slope_bits)
+}
+
+// What's saved of a curve: the period and the volume at which each segment starts.
+internal fn Curve.figures(self) -> [Figure; 2 * max_points] {
+  var figures: [Figure; 2 * max_points] = [0; 2 * max_points]
+  for i, segment in @segments {
+    figures[2 * i] = segment.from.period
+    figures[2 * i + 1] = segment.from.volume
+  }
+
+  figures
+}
+
+// Returns none unless the periods rise to a last point, which fills the slots that are left.
+internal fn restore(figures: [Figure; 2 * max_points]) -> Curve? {
+  var points = [Point { period: 0, volume: 1 }; max_points], count = 1
+  for i in 0..max_points {
+    period = try Period.of(figures[2 * i])
+    points[i] = Point { period, volume: try PulseVolume.of(figures[2 * i + 1]) }
+  }
+
+  while count < max_points and points[count - 1].period < points[count].period { count += 1 }
+  if any i in count..max_points { points[i] != points[count - 1] } { return none }
+  through(points[..count])
 }
 
 // The claims are written in these terms, which are never compiled.

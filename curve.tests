@@ -54,3 +54,26 @@ test "the steepest and the longest segments don't overflow" {
   period = each(span - 1, span, max_period)
   expect (through(points).pulse_volume(period) - plain_volume(points, period)).abs() <= 1
 }
+
+test "a curve comes back exactly from its figures" (first: Point, others: List<Point>) {
+  var points = ([first] + others.first_items(max_points - 1)).sorted_by(point => point.period)
+  points.dedup_by(point => point.period)
+  expect restore(through(points).figures()) == through(points)
+}
+
+test "saved points that are out of range or out of order are refused" {
+  var figures =
+    through([Point { period: 100, volume: 7 }, Point { period: 200, volume: 9 }]).figures()
+  (at, figure) = each(
+    (0, 200),
+    (0, 201),
+    (1, 0),
+    (1, max_pulse_volume + 1),
+    (14, max_period + 1),
+    (14, 300),
+    (15, 8),
+  )
+
+  figures[at] = figure
+  expect restore(figures) is none
+}

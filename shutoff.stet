@@ -4,7 +4,7 @@
 // its
 // *lag*, and then stopped dead. So what one pressure teaches still holds at the next.
 import ./config { Config }
-import ./units { Micros, Nanoliters, Period, PulseVolume, Time, max_period, plus }
+import ./units { Figure, Micros, Nanoliters, Period, PulseVolume, Time, max_period, plus }
 
 // A running mean of the lag, and of how far each measurement was from that mean.
 type Estimate { lag: Micros, spread: Micros }
@@ -93,8 +93,27 @@ fn Shutoff.learn(edit self, lag: Micros) {
   }
 
   @estimate = estimate
-  @lead = u32(max(Int(estimate.lag) - 2 * Int(estimate.spread), 0))
+  @lead = estimate.lead()
 }
+
+fn Estimate.lead(self) -> Micros { u32(max(Int(@lag) - 2 * Int(@spread), 0)) }
 
 // Moves a running mean a quarter of the way to a new value.
 fn blend(mean: Micros, latest: Micros) -> Micros { u32((3 * Int(mean) + Int(latest)) / 4) }
+
+// What's saved: whether anything has been learned of the valve, and what. The flow's pace and a
+// closing that's being measured don't outlast the power.
+internal fn Shutoff.figures(self) -> [Figure; 3] {
+  if @estimate is some(known) { [1, Int(known.lag), Int(known.spread)] } else { [0, 0, 0] }
+}
+
+internal fn restore(figures: [Figure; 3]) -> Shutoff? {
+  match figures {
+    [0, 0, 0] => Shutoff()
+    [1, lag, spread] => {
+      estimate = Estimate { lag: try Micros.of(lag), spread: try Micros.of(spread) }
+      Shutoff { lead: estimate.lead(), estimate }
+    }
+    else => none
+  }
+}

@@ -70,3 +70,27 @@ test "a surge that makes the lag seem longer than a closing can be teaches nothi
   shutoff.advance(kiosk.closing_micros, kiosk)
   expect shutoff.lead == 280_000
 }
+
+test "a restored shutoff goes on learning as the saved one does" {
+  var saved = each(Shutoff(), taught_once())
+  var restored = restore(saved.figures()) else panic("its figures were refused")
+  expect restored.lead == saved.lead
+
+  saved.close(40)
+  restored.close(40)
+  expect restored == saved
+}
+
+test "a closing that was being measured when it was saved teaches nothing" {
+  var saved = taught_once()
+  saved.begin_trial(pulse, long_open, 0)
+  var restored = restore(saved.figures()) else panic("its figures were refused")
+  saved.advance(kiosk.closing_micros, kiosk)
+  restored.advance(kiosk.closing_micros, kiosk)
+  expect restored.lead == 280_000 and saved.lead < 280_000
+}
+
+test "figures that no shutoff gives are refused" {
+  expect restore([2, 0, 0]) is none and restore([0, 1, 0]) is none
+  expect restore([1, 1 << 32, 0]) is none and restore([1, 0, 1 << 32]) is none
+}
