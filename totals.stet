@@ -1,7 +1,7 @@
-// The kiosk's books, since the driver was started.
+// The kiosk's books, since the driver was new. They carry on when it's restored.
 import ./config { Config }
 import ./sale { Receipt }
-import ./units { Nanoliters, PulseVolume, nanoliters_per_ml, plus }
+import ./units { Figure, Nanoliters, PulseVolume, could_measure, nanoliters_per_ml, plus }
 
 // Where a pulse is booked. Air has no volume to book.
 pub type Account = sale(PulseVolume) | air | leakage(PulseVolume)
@@ -77,16 +77,84 @@ internal fn Totals.add_suspect(edit self, volume: PulseVolume, config: Config) {
 
 fn Totals.add_loss(edit self, volume: PulseVolume, config: Config) {
   @lost_since_sale = plus(@lost_since_sale, volume)
-  if not @is_leaking and @lost_since_sale > Int(config.leak_alarm_ml) * nanoliters_per_ml {
+  if not @is_leaking and is_alarming(@lost_since_sale, config) {
     @is_leaking = true
     @leaks = plus(@leaks, 1)
   }
+}
+
+fn is_alarming(lost: Nanoliters, config: Config) -> Bool {
+  lost > Int(config.leak_alarm_ml) * nanoliters_per_ml
 }
 
 internal fn Totals.add_receipt(edit self, receipt: Receipt) {
   @fills += 1
   if receipt.interruption is not none { @interrupted_fills += 1 }
   @charged_ml = plus(@charged_ml, receipt.charged_ml)
+}
+
+internal fn Totals.figures(self) -> [Figure; 13] {
+  [
+    @pulses,
+    @sale_pulses,
+    @air_pulses,
+    @leak_pulses,
+    @delivered,
+    @leaked,
+    @suspect,
+    Int(@is_leaking),
+    @leaks,
+    @lost_since_sale,
+    @fills,
+    @interrupted_fills,
+    @charged_ml,
+  ]
+}
+
+// Returns none if the books don't balance. The alarm follows `config`, whose limit may be new.
+internal fn restore(figures: [Figure; 13], config: Config) -> Totals? {
+  [
+    pulses,
+    sale_pulses,
+    air_pulses,
+    leak_pulses,
+    delivered,
+    leaked,
+    suspect,
+    was_leaking,
+    leaks,
+    lost_since_sale,
+    fills,
+    interrupted_fills,
+    charged_ml,
+  ] = figures
+
+  is_balanced = pulses == i128(sale_pulses) + air_pulses + leak_pulses
+    and could_measure(sale_pulses, delivered)
+    and could_measure(leak_pulses, leaked)
+    and was_leaking <= min(leaks, 1)
+    and lost_since_sale <= i128(leaked) + suspect
+    and interrupted_fills <= fills
+    and charged_ml <= i128(fills) * units.max_order
+
+  if not is_balanced or max(pulses, max(leaks, fills)) > units.max_count { return none }
+
+  is_leaking = is_alarming(lost_since_sale, config)
+  Totals {
+    pulses,
+    sale_pulses,
+    air_pulses,
+    leak_pulses,
+    delivered,
+    leaked,
+    suspect,
+    is_leaking,
+    leaks: leaks + Int(is_leaking and was_leaking == 0),
+    lost_since_sale,
+    fills,
+    interrupted_fills,
+    charged_ml,
+  }
 }
 
 // This lets proved.stet compare the private field with what really happened.

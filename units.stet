@@ -24,11 +24,22 @@ pub const max_pulse_volume = 10_000 * nanoliters_per_ml
 // The nanoliters that one pulse stands for.
 pub type PulseVolume = Int where 1 <= it <= max_pulse_volume
 
+pub const max_order = 0xffff_ffff
+
 // The milliliters that a customer has paid for.
-pub type Order = Int where 1 <= it <= 0xffff_ffff
+pub type Order = Int where 1 <= it <= max_order
 
 // One of the numbers that a saved record holds.
 pub type Figure = Int where it >= 0
+
+// No kiosk counts this many of anything, which would take 146,000 years at a million a second. A
+// record that has more is refused, or counting on from it could panic.
+pub const max_count = 1 << 62
+
+// Whether so many pulses could have been booked as this volume.
+pub fn could_measure(pulses: Int, volume: Int) -> Bool {
+  pulses <= volume and volume <= i128(pulses) * max_pulse_volume
+}
 
 // Adds to a running total. One of nanoliters has room for nine billion liters, which is over 500
 // years of a tap that never closes.

@@ -1,0 +1,46 @@
+const kiosk = Config { racing_period: 3_000, coasting_pulses: 48, closing_micros: 3_000_000 }
+
+// 3 ml were sold, and then 40 leaked and 20 were suspect, so the alarm is on.
+fn leaking() -> Totals {
+  var totals = empty()
+  totals.add_pulse(:sale(3_000_000), kiosk)
+  for _ in 0..2 { totals.add_pulse(:leakage(20_000_000), kiosk) }
+  for _ in 0..4 { totals.add_pulse(:air, kiosk) }
+  totals.add_suspect(20_000_000, kiosk)
+  totals
+}
+
+test "the books come back exactly from their figures" {
+  totals = Totals { ..leaking(), fills: 9, interrupted_fills: 8, charged_ml: 3 }
+  expect restore(totals.figures(), kiosk) == totals
+}
+
+test "the restored alarm is on only past the new limit, and counts each time that it comes on" {
+  quiet = restore(leaking().figures(), Config { ..kiosk, leak_alarm_ml: 60 })
+    else panic("its figures were refused")
+  expect not quiet.is_leaking and quiet.leaks == 1
+  expect restore(quiet.figures(), Config { ..kiosk, leak_alarm_ml: 59 })
+    is some(Totals { is_leaking: true, leaks: 2, .. })
+}
+
+table Forgery              | at: Int | figure: Int {
+  pulse_in_no_account      | 0       | 8
+  pulse_in_two_accounts    | 2       | 5
+  accounts_overflow        | 2       | Int.max_value()
+  pulse_of_nothing         | 4       | 0
+  leak_beyond_its_pulses   | 5       | 20_000_000_001
+  alarm_neither_on_nor_off | 7       | 2
+  alarm_that_never_came_on | 8       | 0
+  no_room_for_an_alarm     | 8       | Int.max_value()
+  loss_that_never_leaked   | 9       | 60_000_001
+  no_room_for_a_fill       | 10      | Int.max_value()
+  interruption_of_no_fill  | 11      | 1
+  charge_for_no_fill       | 12      | 1
+}
+
+test "books that break a rule are refused" {
+  var figures = leaking().figures()
+  forgery = each(Forgery.all)
+  figures[forgery.at] = forgery.figure
+  expect restore(figures, kiosk) is none
+}
