@@ -1,10 +1,11 @@
 // One customer's fill, from the order to the receipt.
 import ./calibration { TestFill, are_far_apart }
 import ./config { Config }
-import ./units { Nanoliters, Order, Period, PulseVolume, Time, nanoliters_per_ml, plus }
+import ./units { Figure, Nanoliters, Order, Period, PulseVolume, Time, nanoliters_per_ml, plus }
 
-// Why a fill stopped before its end. Any but `canceled` leaves it paused.
-pub type Interruption = requested | no_water | air | canceled
+// Why a fill stopped before its end. Any but `canceled` leaves it paused. A record holds a reason's
+// position, so add new ones at the end.
+pub type Interruption = requested | no_water | air | canceled | power_cut
 
 // The valve is told to open only while `pouring`. Water still reaches the can while it's `closing`,
 // which holds none if the valve is closing because the can is about to be full.
@@ -38,6 +39,9 @@ pub type Sale {
 
   // The sum of the water pulses' periods, leaving out the rest before each opening.
   flow_micros: Int = 0,
+
+  // Whether it was ever restored from before its valve had shut, so that water went uncounted.
+  has_missed_pulses: Bool = false,
 }
   // The valve is never open, or waiting to open again, for a can that's full or a canceled fill.
   claim if @phase is :pouring | :paused(_) { @poured < @target and @interruption != :canceled }
@@ -56,19 +60,22 @@ pub type Receipt {
   pub readonly water_pulses: Int,
   pub readonly air_pulses: Int,
   flow_micros: Int,
+  has_missed_pulses: Bool,
 }
   claim 0 <= @charged_ml <= @ordered_ml and @charged_ml <= @delivered_ml
   claim @delivered_ml >= @ordered_ml or @interruption == :canceled
 
-// Makes this fill a test fill, given what was really in the can. Returns none if it was interrupted
-// or had air in it, since the pulses that were counted may then not be those that filled the can.
-// It's also none if `measured_ml` is over four times `delivered_ml`, or under a quarter of it.
+// Makes this fill a test fill, given what was really in the can. Returns none if it was
+// interrupted, had air in it or was restored from before its valve had shut, since the pulses that
+// were counted may then not be those that filled the can. It's also none if `measured_ml` is over
+// four times `delivered_ml`, or under a quarter of it.
 pub fn Receipt.as_test_fill(self, measured_ml: Int) -> TestFill? {
   spec is_plausible = measured_ml <= 4 * @delivered_ml and @delivered_ml <= 4 * measured_ml
 
-  claim (result is not none) == (@interruption is none and @air_pulses <= 0 and is_plausible)
+  claim (result is not none)
+    == (@interruption is none and @air_pulses <= 0 and not @has_missed_pulses and is_plausible)
 
-  if @interruption is not none or @air_pulses > 0 { return none }
+  if @interruption is not none or @air_pulses > 0 or @has_missed_pulses { return none }
   if are_far_apart(measured_ml, @delivered_ml) { return none }
   TestFill { pulses: @water_pulses, micros: @flow_micros, measured_ml }
 }
@@ -102,8 +109,12 @@ fn Sale.is_past_allowance(self, config: Config) -> Bool {
 internal fn start(number: Int, ordered_ml: Order, now: Time, config: Config) -> Sale {
   claim result.target == ordered_ml * 1_000 * (1_000 + config.overfill_per_mille)
 
-  target = ordered_ml * (1_000 + Int(config.overfill_per_mille)) * (nanoliters_per_ml / 1_000)
+  target = target_for(ordered_ml, config.overfill_per_mille)
   Sale { number, ordered_ml, target, switched_at: now, dry_since: now }
+}
+
+fn target_for(ordered_ml: Order, overfill_per_mille: u8) -> Nanoliters {
+  ordered_ml * (1_000 + Int(overfill_per_mille)) * (nanoliters_per_ml / 1_000)
 }
 
 // Whether water that passes the meter at this time goes into the customer's can.
@@ -227,6 +238,83 @@ internal fn Sale.receipt(self) -> Receipt? {
     water_pulses: @water_pulses,
     air_pulses: @air_pulses,
     flow_micros: @flow_micros,
+    has_missed_pulses: @has_missed_pulses,
+  }
+}
+
+// What's saved when there's no fill. A fill never gives these, since its order isn't 0.
+internal const no_figures: [Figure; 10] = [0; 10]
+
+// What's saved of a fill. Its times mean nothing on the next clock, and its number is in the books.
+internal fn Sale.figures(self) -> [Figure; 10] {
+  reason = if @interruption is some(cause) { Int(cause) + 1 } else { 0 }
+  would_miss_pulses = @has_missed_pulses or @phase is :pouring | :closing(_)
+  [
+    @ordered_ml,
+    @target,
+    @poured,
+    @doubtful,
+    @water_pulses,
+    @air_pulses,
+    @flow_micros,
+    reason,
+    Int(@is_stopped()),
+    Int(would_miss_pulses),
+  ]
+}
+
+// Brings a fill back with its valve already shut. Returns none if no fill has such figures.
+internal fn restore(number: Int, figures: [Figure; 10], config: Config) -> Sale? {
+  [
+    order,
+    target,
+    poured,
+    doubtful,
+    water_pulses,
+    air_pulses,
+    flow_micros,
+    reason,
+    stopped,
+    missed,
+  ] = figures
+
+  ordered_ml = try Order.of(order)
+  is_possible = target_for(ordered_ml, 0) <= target <= target_for(ordered_ml, u8.max_value())
+    and units.could_measure(water_pulses, poured)
+    and flow_micros <= i128(water_pulses) * units.max_period
+    and stopped <= min(reason, 1)
+    and missed <= 1
+
+  if not is_possible { return none }
+
+  var fill = Sale {
+    number,
+    ordered_ml,
+    target,
+    poured,
+    phase: :closing(none),
+    interruption: if reason == 0 { none } else { try Interruption.all.get(reason - 1) },
+    switched_at: 0,
+    dry_since: 0,
+    doubtful,
+    water_pulses,
+    air_pulses,
+    flow_micros,
+    has_missed_pulses: missed == 1,
+  }
+
+  fill.settle_after_cut(if stopped == 1 { fill.interruption } else { none }, config)
+  fill
+}
+
+// As `settle`, but it never opens the valve, since the can may have gone.
+fn Sale.settle_after_cut(edit self, reason: Interruption?, config: Config) {
+  if @is_over() {
+    @phase = :finished
+  } else {
+    cause: Interruption = reason else if @is_past_allowance(config) { :air } else { :power_cut }
+    @phase = :paused(cause)
+    @interruption = cause
   }
 }
 

@@ -140,3 +140,65 @@ test "neither water nor a top-up renews the allowance" {
   sale.add_doubt(1, 1_200, wary)
   expect sale.phase == :closing(:air)
 }
+
+fn Sale.restored(self, config: Config = kiosk) -> Sale {
+  restore(@number, @figures(), config) else panic("its figures were refused")
+}
+
+test "a fill that was closing or paused for a reason is restored as paused for it" {
+  var sale = begun()
+  reason = each(Interruption.requested, Interruption.no_water, Interruption.air)
+  sale.interrupt(reason, 150)
+  sale.add_doubt(2_000_000_000, 160, kiosk)
+  if each(false, true) { sale.advance(1_150, kiosk) }
+  expect sale.restored().phase == :paused(reason) and sale.restored().remaining() == 7_500_000
+}
+
+test "a fill that was resumed, or closing early, is restored as paused for the power cut" {
+  var sale = begun()
+  sale.interrupt(:requested, 150)
+  expect sale.resume(160)
+  sale.add_water(100, 1, 200, is_enough: each(false, true))
+  restored = sale.restored()
+  expect restored.phase == :paused(:power_cut) and restored.remaining() == 7_499_999
+  expect restored.restored() == restored
+}
+
+test "a restored fill is paused for air if it's past the new allowance" {
+  var sale = begun()
+  sale.add_doubt(3_000_000, 150, kiosk)
+  expect sale.restored(Config { ..kiosk, doubtful_allowance_ml: 3 }).phase == :paused(:power_cut)
+  expect sale.restored(Config { ..kiosk, doubtful_allowance_ml: 2 }).phase == :paused(:air)
+}
+
+test "a can that filled up as it was paused is restored as finished" {
+  var sale = begun()
+  sale.interrupt(:requested, 150)
+  sale.add_water(100, 7_500_000, 200)
+  expect sale.restored().receipt()
+    is some(Receipt { charged_ml: 10, interruption: some(:requested), .. })
+}
+
+test "a second power cut doesn't make a test fill of a can that missed pulses in the first" {
+  var sale = begun()
+  sale.add_water(100, 7_500_000, 200)
+  expect sale.restored().restored().receipt() is some(receipt) and receipt.as_test_fill(10) is none
+}
+
+table Forgery             | at: Int | figure: Int {
+  no_order                | 0       | 0
+  target_under_the_order  | 1       | 9_999_999
+  overfill_of_no_setting  | 1       | 12_550_001
+  water_without_a_pulse   | 4       | 0
+  pulse_of_over_a_minute  | 6       | 60_000_001
+  unknown_reason          | 7       | 6
+  stopped_for_no_reason   | 8       | 1
+  neither_missed_nor_kept | 9       | 2
+}
+
+test "figures that no fill gives are refused" {
+  var figures = begun().figures()
+  forgery = each(Forgery.all)
+  figures[forgery.at] = forgery.figure
+  expect restore(1, figures, kiosk) is none
+}
