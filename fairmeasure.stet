@@ -9,6 +9,7 @@ import ./calibration
 import ./config
 import ./curve
 import ./meter { Meter }
+import ./record { Contents }
 import ./sale
 import ./shutoff { Shutoff }
 import ./totals
@@ -29,6 +30,11 @@ pub type Phase = sale.Phase
 pub type Interruption = sale.Interruption
 pub type Receipt = sale.Receipt
 pub type Totals = totals.Totals
+pub type Record = record.Record
+pub type Slot = record.Slot
+
+// The bytes in every record, and so in each of the kiosk's two slots.
+pub const record_size = record.size
 
 pub type Valve = open | closed
 pub type Refusal = busy | not_paused
@@ -40,6 +46,12 @@ Refusal is Shown {
       :not_paused => "there's no paused fill to resume"
     }
   }
+}
+
+pub data NoSoundRecord {}
+
+NoSoundRecord is Shown {
+  fn text(self) -> Text { "neither slot holds a sound record" }
 }
 
 // Makes a curve from test fills, in any order. Fills at about the same rate are averaged. It fails
@@ -54,6 +66,9 @@ pub unique type Dispenser {
   // The current customer's fill, from `start` until `collect`.
   pub readonly sale: Sale? = none,
   pub readonly totals: Totals,
+
+  // The number of the record that was last saved or restored, or 0 if there's been none.
+  pub readonly last_record: Int = 0,
   meter: Meter,
   shutoff: Shutoff,
 }
@@ -288,6 +303,61 @@ pub fn Dispenser.collect(edit self) -> Receipt? {
   @sale = none
   @totals.add_receipt(receipt)
   receipt
+}
+
+// Gives the next record, for the kiosk to write to its slot. Finish that write before starting the
+// next record's, so that one slot always holds a whole record.
+pub fn Dispenser.save(edit self) -> Record {
+  @last_record = units.plus(@last_record, 1)
+  record.encode(@contents())
+}
+
+fn Dispenser.contents(self) -> Contents {
+  Contents {
+    number: @last_record,
+    coasting: Int(@meter.coasting),
+    shutoff: @shutoff.figures(),
+    curve: @curve.figures(),
+    totals: @totals.figures(),
+    sale: if @sale is some(fill) { fill.figures() } else { sale.no_figures },
+  }
+}
+
+// Carries on after a power cut, given whatever the two slots hold. It uses the sound record with
+// the higher number, or the first on a tie. A saved fill comes back finished or paused, and the
+// clock may start again anywhere.
+pub fn Dispenser.restore(config: Config, first: [u8], second: [u8]) -> Dispenser
+    fails NoSoundRecord {
+  from_first = from_record(first, config)
+  from_second = from_record(second, config)
+  is_second_later = (from_second?.last_record else 0) > (from_first?.last_record else 0)
+  (if is_second_later { take from_second } else { take from_first }) else fail NoSoundRecord {}
+}
+
+// Returns none if the record isn't sound.
+fn from_record(bytes: [u8], config: Config) -> Dispenser? {
+  from_contents(try record.decode(bytes), config)
+}
+
+fn from_contents(saved: Contents, config: Config) -> Dispenser? {
+  if not 1 <= saved.number <= units.max_count { return none }
+  books = try totals.restore(saved.totals, config)
+  fill: Sale? = if saved.sale == sale.no_figures {
+    none
+  } else {
+    try sale.restore(books.fills + 1, saved.sale, config)
+  }
+
+  if not books.can_cover(fill) { return none }
+  Dispenser {
+    config,
+    curve: try curve.restore(saved.curve),
+    sale: fill,
+    totals: books,
+    last_record: saved.number,
+    meter: Meter(coasting: try u16.of(saved.coasting)),
+    shutoff: try shutoff.restore(saved.shutoff),
+  }
 }
 
 // The claims here and in proved.stet are written in these terms, which are never compiled.

@@ -367,3 +367,35 @@ test "a pause in an early closing is the fill's reason, since air hasn't stopped
   _ = tap.pause(now)
   expect tap.wait_for_valve(edit now) == :closed and tap.sale?.phase == :paused(:requested)
 }
+
+type Forgery =
+  | number_zero
+  | last_number
+  | endless_coasting
+  | charge_for_the_current_can
+  | can_beyond_the_books
+  | water_pulse_beyond_the_books
+  | air_pulse_beyond_the_books
+
+test "a record with a right checksum is passed over if its figures break a rule" {
+  var tap = kiosk(), now: Time = 0
+  sound = tap.save()
+  _ = tap.start(100, now)
+  _ = tap.pulses(10, 10 * ms, edit now)
+  var saved = Contents { ..tap.contents(), number: 2 }
+  expect Dispenser.restore(tap.config, sound.bytes, record.encode(saved).bytes).last_record == 2
+
+  match each(Forgery.all) {
+    :number_zero => saved.number = 0
+    :last_number => saved.number = Int.max_value()
+    :endless_coasting => saved.coasting = 1 << 16
+    :charge_for_the_current_can => (saved.totals[10], saved.totals[12]) = (1, 1)
+    :can_beyond_the_books => saved.sale[2] += 1
+    :water_pulse_beyond_the_books => saved.sale[4] += 1
+    :air_pulse_beyond_the_books => saved.sale[5] += 1
+  }
+
+  forged = record.encode(saved)
+  expect Dispenser.restore(tap.config, [], forged.bytes) fails NoSoundRecord {}
+  expect Dispenser.restore(tap.config, sound.bytes, forged.bytes).last_record == 1
+}

@@ -10,7 +10,7 @@ pub type Reading = racing | coasting(Period) | water(Period)
 
 pub type Meter { pub readonly last_pulse_at: Time? = none, pub readonly coasting: u16 = 0 }
 
-pub fn Meter.new() -> Meter { Meter {} }
+pub fn Meter.new(coasting: u16 = 0) -> Meter { Meter { coasting } }
 
 pub fn Meter.read(edit self, at: Time, config: Config) -> Reading {
   spec races = (old @last_pulse_at) is some(last) and at - last < config.racing_period

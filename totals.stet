@@ -1,6 +1,6 @@
 // The kiosk's books, since the driver was new. They carry on when it's restored.
 import ./config { Config }
-import ./sale { Receipt }
+import ./sale { Receipt, Sale }
 import ./units { Figure, Nanoliters, PulseVolume, could_measure, nanoliters_per_ml, plus }
 
 // Where a pulse is booked. Air has no volume to book.
@@ -91,6 +91,13 @@ internal fn Totals.add_receipt(edit self, receipt: Receipt) {
   @fills += 1
   if receipt.interruption is not none { @interrupted_fills += 1 }
   @charged_ml = plus(@charged_ml, receipt.charged_ml)
+}
+
+// Whether these books have the current fill's water and pulses, on top of all that's been charged.
+internal fn Totals.can_cover(self, current: Sale?) -> Bool {
+  uncharged = @delivered - i128(@charged_ml) * nanoliters_per_ml
+  fill = current else return uncharged >= 0
+  fill.poured <= uncharged and fill.water_pulses <= @sale_pulses and fill.air_pulses <= @air_pulses
 }
 
 internal fn Totals.figures(self) -> [Figure; 13] {

@@ -1,0 +1,199 @@
+// Saving and restoring, as a kiosk sees them.
+import fairmeasure {
+  Config, Curve, Dispenser, NoSoundRecord, Receipt, Record, Time, Valve, record_size,
+}
+
+const ms = 1_000
+const config = Config { racing_period: 3 * ms, coasting_pulses: 48, closing_micros: 3_000 * ms }
+
+// Each pulse is 2 ml.
+fn idle() -> Dispenser { Dispenser(config, Curve.flat(2_000_000)) }
+
+fn pouring_a_liter() -> Dispenser {
+  var tap = idle()
+  _ = tap.start(1_000, 0)
+  tap
+}
+
+// Sends pulses 10 ms apart, moving the clock on, and returns the answer to the last.
+fn pulses(edit tap: Dispenser, count: Int, edit now: Time) -> Valve {
+  for _ in 0..count {
+    now += 10 * ms
+    _ = tap.pulse(now)
+  }
+
+  tap.valve()
+}
+
+fn restored(record: Record, settings: Config = config) -> Dispenser {
+  match record.slot {
+    :first => Dispenser.restore(settings, record.bytes, [])
+    :second => Dispenser.restore(settings, [], record.bytes)
+  }
+}
+
+test "a fill that the power cut waits to be resumed, and then gets what remained when it was saved" {
+  var before = pouring_a_liter(), now: Time = 0
+  _ = pulses(edit before, 200, edit now)
+  record = before.save()
+  expect record.number == 1 and record.slot == :first
+  expect pulses(edit before, 50, edit now) == :open
+
+  var tap = restored(record)
+  expect tap.valve() == :closed
+  expect tap.sale?.phase == :paused(:power_cut) and tap.sale?.remaining_ml() == 600
+  expect (tap.totals.pulses, tap.totals.delivered_ml()) == (200, 400)
+  expect tap.pulse(1_000) == :closed and tap.totals.leaked_ml() == 2
+
+  (sale, totals) = (tap.sale, tap.totals)
+  now = 60_000 * ms
+  expect tap.pause(1_000) == :closed and tap.tick(now) == :closed
+  expect tap.sale == sale and tap.totals == totals
+
+  expect tap.resume(now) == :open and pulses(edit tap, 300, edit now) == :open
+  expect pulses(edit tap, 1, edit now) == :closed
+  _ = tap.tick(now + 3_000 * ms)
+  receipt = tap.collect() else panic("the fill didn't finish")
+  expect (receipt.number, receipt.delivered_ml, receipt.charged_ml) == (1, 1_002, 1_000)
+  expect receipt.interruption == :power_cut
+  expect (tap.totals.fills, tap.totals.interrupted_fills) == (1, 1)
+}
+
+// Records 1, 2 and 3, which have 800, 600 and 400 ml remaining.
+fn three_records() -> (Record, Record, Record) {
+  var tap = pouring_a_liter(), now: Time = 0
+  records = List.filled_by(3, _ => {
+    _ = pulses(edit tap, 100, edit now)
+    tap.save()
+  })
+
+  (records[0], records[1], records[2])
+}
+
+fn remaining_ml(first: [u8], second: [u8]) -> Int? {
+  Dispenser.restore(config, first, second).sale?.remaining_ml()
+}
+
+test "the record with the higher number is used, or the first on a tie" {
+  (one, two, three) = three_records()
+  expect remaining_ml(three.bytes, two.bytes) == 400 and remaining_ml(two.bytes, three.bytes) == 400
+
+  var other = pouring_a_liter()
+  tied = other.save()
+  expect remaining_ml(one.bytes, tied.bytes) == 800 and remaining_ml(tied.bytes, one.bytes) == 1_000
+}
+
+type Damage = changed | shortened | lengthened
+
+test "a damaged record gives way to the one before, and its number and slot are used again" {
+  (_, two, three) = three_records()
+  damage = each(Damage.all)
+  for at in 0..record_size {
+    var slot = copy three.bytes[..]
+    match damage {
+      :changed => slot[at] ^= 1
+      :shortened => slot.truncate(at)
+      :lengthened => slot.insert(at + 1, three.bytes[at])
+    }
+
+    var tap = Dispenser.restore(config, slot, two.bytes)
+    expect tap.sale?.remaining_ml() == 600
+    expect tap.save() is Record { number: 3, slot: :first, .. }
+  }
+}
+
+test "a write that stops at any byte loses only that record" {
+  (one, two, three) = three_records()
+  for written in 0..=record_size {
+    slot = three.bytes[..written] + one.bytes[written..]
+    expect remaining_ml(slot, two.bytes) == if written == record_size { 400 } else { 600 }
+  }
+}
+
+test "restoring fails if both slots are blank" {
+  blank = List.filled(each(0, record_size, 512), each(u8(0), u8(255)))
+  expect Dispenser.restore(config, blank, blank) fails NoSoundRecord {}
+}
+
+test "a can that was full as the valve closed has its receipt, but makes no test fill" {
+  var before = pouring_a_liter(), now: Time = 0
+  expect pulses(edit before, 501, edit now) == :closed and now == 5_010 * ms
+  var tap = restored(before.save())
+  receipt = tap.collect() else panic("the fill didn't finish")
+  expect (receipt.number, receipt.delivered_ml, receipt.charged_ml) == (1, 1_002, 1_000)
+  expect receipt.interruption is none and receipt.as_test_fill(1_000) is none
+}
+
+test "a receipt comes again with the same number, until it's saved as collected" {
+  var before = pouring_a_liter(), now: Time = 0
+  _ = pulses(edit before, 501, edit now)
+  _ = before.tick(8_010 * ms)
+  uncollected = before.save()
+  receipt = before.collect() else panic("the fill didn't finish")
+  expect receipt.number == 1 and receipt.as_test_fill(1_000) is not none
+
+  for _ in 0..2 {
+    var tap = restored(uncollected)
+    again = tap.collect() else panic("the receipt was lost")
+    expect again.number == 1 and again.as_test_fill(1_000) == receipt.as_test_fill(1_000)
+    expect tap.totals.charged_ml == 1_000
+  }
+
+  var after = restored(before.save())
+  expect after.sale is none
+  expect after.start(1_000, 0) == :open and after.sale?.number == 2
+}
+
+test "a fill that was closing for no water is paused for that" {
+  var before = pouring_a_liter()
+  expect before.tick(10_000 * ms) == :closed
+  tap = restored(before.save())
+  expect tap.sale?.phase == :paused(:no_water) and tap.sale?.remaining_ml() == 1_000
+}
+
+test "a fill that was canceled has its receipt ready" {
+  var before = pouring_a_liter(), now: Time = 0
+  _ = pulses(edit before, 100, edit now)
+  _ = before.cancel(now)
+  var tap = restored(before.save())
+  expect tap.collect() is some(Receipt { charged_ml: 200, interruption: some(:canceled), .. })
+}
+
+fn alarm(tap: Dispenser) -> (Bool, Int) { (tap.totals.is_leaking, tap.totals.leaks) }
+
+test "the leak alarm goes on counting, and follows a new limit at once" {
+  var before = idle(), now: Time = 0
+  _ = pulses(edit before, 20, edit now)
+  quiet = before.save()
+  var tap = restored(quiet)
+  _ = pulses(edit tap, 5, edit now)
+  expect alarm(tap) == (false, 0)
+  _ = pulses(edit tap, 1, edit now)
+  expect alarm(tap) == (true, 1)
+
+  ringing = tap.save()
+  expect alarm(restored(ringing)) == (true, 1)
+  expect alarm(restored(ringing, Config { ..config, leak_alarm_ml: 100 })) == (false, 1)
+  expect alarm(restored(quiet, Config { ..config, leak_alarm_ml: 30 })) == (true, 1)
+}
+
+test "a restored fill keeps its overfill, and the coasting pulses that were due" {
+  var before = pouring_a_liter(), now: Time = 11 * ms
+  _ = before.pulse(10 * ms)
+  _ = before.pulse(now)
+  _ = pulses(edit before, 8, edit now)
+  var tap = restored(before.save(), Config { ..config, overfill_per_mille: 100 })
+
+  now = 0
+  _ = tap.resume(now)
+  _ = pulses(edit tap, 40, edit now)
+  expect (tap.totals.air_pulses, tap.totals.sale_pulses) == (49, 1)
+  _ = pulses(edit tap, 1, edit now)
+  expect (tap.totals.air_pulses, tap.totals.sale_pulses) == (49, 2)
+  expect pulses(edit tap, 498, edit now) == :open and pulses(edit tap, 1, edit now) == :closed
+  _ = tap.tick(now + 3_000 * ms)
+  expect tap.collect() is some(Receipt { delivered_ml: 1_002, air_pulses: 49, .. })
+
+  _ = tap.start(1_000, now + 3_000 * ms)
+  expect tap.sale?.target == 1_100_000_000
+}
