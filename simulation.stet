@@ -82,6 +82,14 @@ pub fn Kiosk.fill(edit self, edit driver: Dispenser, ordered_ml: Order) -> Recei
   @finish(edit driver)
 }
 
+// Lets time pass with no power. The valve closes by itself, nothing counts what still comes
+// through, and the clock then starts again from 0.
+pub fn Kiosk.cut_power(edit self, duration: Duration) {
+  var nobody = Dispenser(config, data_sheet_curve())  // With no sale, it leaves the valve closed.
+  @run(edit nobody, duration)
+  (@now, @commanded_at) = (0, 0)
+}
+
 // Returns the share of the full flow that the valve lets through.
 fn Kiosk.move_valve(edit self, command: Valve) -> F64 {
   if command != @command {

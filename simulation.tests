@@ -270,3 +270,48 @@ test "a sputtering main raises the alarm if the valve is stuck open, and not if 
 
   expect driver.totals.is_leaking == is_stuck and driver.totals.leaks == Int(is_stuck)
 }
+
+// A driver that has been calibrated, and has then served eight cans.
+fn experienced(edit kiosk: Kiosk) -> Dispenser {
+  var driver = calibrated(edit kiosk)
+  for _ in 0..8 { expect kiosk.fill(edit driver, 20_000) is not none }
+  driver
+}
+
+test "a power cut between sales loses nothing that was learned" {
+  var kiosk = Kiosk(:water(15.0))
+  var driver = experienced(edit kiosk)
+  kiosk.supply = :water(35.0)
+  var restored = Dispenser.restore(config, driver.save().bytes, [])
+  expect restored.lead_micros() == driver.lead_micros()
+  expect restored.curve == driver.curve and restored.totals == driver.totals
+
+  var after_cut = copy kiosk
+  after_cut.cut_power(1m)
+  expect after_cut.fill(edit restored, 20_000) is not none
+  expect 20_000.0 <= after_cut.can_ml < 20_100.0
+
+  expect kiosk.fill(edit driver, 20_000) is not none
+  expect restored.lead_micros() == driver.lead_micros()
+}
+
+test "a power cut in the middle of a can leaves it full, and not much more" {
+  var kiosk = Kiosk(:water(15.0))
+  var driver = experienced(edit kiosk)
+  var slots: [List<u8>; 2] = [[], []]
+  _ = driver.start(20_000, kiosk.now)
+  kiosk.can_ml = 0.0
+  for _ in 0..40 {
+    kiosk.run(edit driver, 1s)
+    record = driver.save()
+    slots[Int(record.slot)] = record.bytes
+  }
+
+  kiosk.run(edit driver, 900ms)
+  kiosk.cut_power(1m)
+  driver = Dispenser.restore(config, slots[0], slots[1])
+  _ = driver.resume(kiosk.now)
+  expect kiosk.finish(edit driver)
+    is some(Receipt { charged_ml: 20_000, interruption: some(:power_cut), .. })
+  expect 20_000.0 <= kiosk.can_ml < 20_700.0
+}

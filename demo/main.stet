@@ -1,4 +1,4 @@
-// A morning at a simulated kiosk: calibration, a queue of customers, and then a worn valve.
+// A morning at a simulated kiosk: calibration, some customers, a power cut and then a worn valve.
 import fairmeasure { Dispenser, Receipt, TestFill, calibrate }
 import ../simulation { Kiosk }
 
@@ -9,6 +9,7 @@ fn main() {
   var driver = Dispenser(simulation.config, simulation.data_sheet_curve())
   run_test_fills(edit kiosk, edit driver)
   serve_customers(edit kiosk, edit driver)
+  serve_through_power_cut(edit kiosk, edit driver)
 
   kiosk.valve_leak = 0.1
   kiosk.run(edit driver, 5m)
@@ -80,6 +81,38 @@ fn serve(
   incident(edit kiosk, edit driver)
   kiosk.supply = :water(15.0)
   print_fill(title, kiosk.finish(edit driver) else panic("the water is back"), kiosk)
+}
+
+// The power fails 40.9 seconds into a can, and only the two slots outlast it.
+fn serve_through_power_cut(edit kiosk: Kiosk, edit driver: Dispenser) {
+  var slots: [List<u8>; 2] = [[], []]
+  kiosk.can_ml = 0.0
+  _ = driver.start(can_ml, kiosk.now)
+  save(edit driver, edit slots)
+  for _ in 0..40 {
+    kiosk.run(edit driver, 1s)
+    save(edit driver, edit slots)
+  }
+
+  kiosk.run(edit driver, 900ms)
+  kiosk.cut_power(10m)
+  driver = Dispenser.restore(simulation.config, slots[0], slots[1])
+  waiting = driver.sale else panic("the fill was saved")
+
+  _ = driver.resume(kiosk.now)
+  while driver.sale?.phase != :finished {
+    kiosk.run(edit driver, 1s)
+    save(edit driver, edit slots)
+  }
+
+  print_fill("a power cut halfway", driver.collect() else panic("the fill has finished"), kiosk)
+  save(edit driver, edit slots)
+  Console.print("Fill {waiting.number} was restored with {waiting.remaining_ml()} ml to go.")
+}
+
+fn save(edit driver: Dispenser, edit slots: [List<u8>; 2]) {
+  record = driver.save()
+  slots[Int(record.slot)] = record.bytes
 }
 
 fn weigh(kiosk: Kiosk) -> Int {
