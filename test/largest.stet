@@ -1,5 +1,6 @@
 // Runs the largest order that there is through a built program, with the largest overfill, at the
 // very end of the clock's range. The meter is a bulk one, which gives a pulse for each liter.
+// A record is saved and restored after each pulse, and the receipt comes from a restored driver.
 import fairmeasure { Config, Curve, Dispenser }
 
 const largest_order = 0xffff_ffff
@@ -19,9 +20,12 @@ fn main() {
   while valve is :open {
     now += period
     valve = driver.pulse(now)
+    restored = Dispenser.restore(config, driver.save().bytes, [])
+    if restored.sale?.remaining() != driver.sale?.remaining() { panic("a record lost water") }
   }
 
   _ = driver.tick(Int.max_value())
+  driver = Dispenser.restore(config, driver.save().bytes, [])
   receipt = driver.collect() else panic("the fill didn't finish")
   if receipt.charged_ml != largest_order { panic("{receipt.charged_ml} ml were charged") }
   if receipt.delivered_ml != 5_390_184_000 { panic("{receipt.delivered_ml} ml were delivered") }

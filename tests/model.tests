@@ -1,7 +1,9 @@
 // Runs the driver beside a plain model that's written from the rules in NOTES.md. The model keeps a
 // list of the pulses and works every figure out from that. It only watches the valve, and doesn't
 // predict when the driver will close it early.
-import fairmeasure { Config, Curve, Dispenser, Interruption, Phase, TestFill, Valve, calibrate }
+import fairmeasure {
+  Config, Curve, Dispenser, Interruption, Phase, TestFill, Valve, calibrate, record_size,
+}
 
 const ms = 1_000
 
@@ -54,6 +56,7 @@ type Booking { account: Account, nl: Int, is_suspect: Bool }
 
 type Model {
   now: Int = 0,
+  powered_at: Int = 0,
   times: List<Int> = [],
   bookings: List<Booking> = [],
   valve: Valve = :closed,
@@ -69,6 +72,9 @@ type Model {
   interruptions: Map<Int, Interruption> = Map(),  // The latest of each customer who had any.
   alarms: Int = 0,
 }
+
+// The time that the driver is told.
+fn Model.clock(self) -> Int { @now - @powered_at }
 
 fn Model.book_pulse(edit self) {
   @times.push(@now)
@@ -179,7 +185,7 @@ fn Model.step(edit self, edit driver: Dispenser, step: Step) {
     :pulses(gap, count) => for _ in 0..count {
       @now += gap.micros
       @book_pulse()
-      @see_time_pass(driver.pulse(@now), driver)
+      @see_time_pass(driver.pulse(@clock()), driver)
     }
     :sputter(gap, rounds) => for _ in 0..rounds {
       @step(edit driver, :pulses(:racing, 1))
@@ -187,26 +193,26 @@ fn Model.step(edit self, edit driver: Dispenser, step: Step) {
     }
     :wait(gap) => {
       @now += gap.micros
-      @see_time_pass(driver.tick(@now), driver)
+      @see_time_pass(driver.tick(@clock()), driver)
     }
     :start(ml) => if @order is none {
       @customer += 1
       (@order, @is_held, @is_canceled, @doubtful_nl) = (ml, false, false, 0)
       @stopped_for = none
-      @see(driver.start(ml, @now), driver)
+      @see(driver.start(ml, @clock()), driver)
       expect @valve is :open
     } else {
-      expect driver.start(ml, @now) fails :busy
+      expect driver.start(ml, @clock()) fails :busy
     }
     :pause => {
-      if @stopped_for is not some(:air | :no_water) { @stop(:requested) }
+      if @stopped_for is not some(:air | :no_water | :power_cut) { @stop(:requested) }
       @is_held = true
-      @see(driver.pause(@now), driver)
+      @see(driver.pause(@clock()), driver)
     }
     :cancel => {
       @stop(:canceled)
       @is_canceled = true
-      @see(driver.cancel(@now), driver)
+      @see(driver.cancel(@clock()), driver)
     }
     :resume => @resume(edit driver)
     :collect => @collect(edit driver)
@@ -215,7 +221,7 @@ fn Model.step(edit self, edit driver: Dispenser, step: Step) {
 
 fn Model.resume(edit self, edit driver: Dispenser) {
   is_owed = @is_owed()
-  valve = driver.resume(@now) catch _ {
+  valve = driver.resume(@clock()) catch _ {
     expect not (is_owed and (@is_held or @stopped_for is not none))
     return
   }
@@ -250,6 +256,55 @@ test "the driver agrees with a list of its pulses" (first: SmallOrder, steps: Li
 
   // Whatever happened, canceling frees the tap.
   ending: List<Step> = [:cancel, :wait(:closing), :collect]
+  for step in ending { model.step(edit driver, step) }
+  expect model.order is none and driver.totals.fills == model.customer
+}
+
+// Sees the driver that was restored, after a minute with no power, from a record of this moment.
+fn Model.see_restored(edit self, driver: Dispenser) {
+  if @stopped_for is none {
+    @stop(if @is_past_allowance() { :air } else { :power_cut })
+  }
+
+  (@valve, @closed_at, @is_held) = (:closed, @now, true)
+  @now += 60_000 * ms
+  @powered_at = @now
+  @see_time_pass(:closed, driver)
+}
+
+type Written = Int where 0 <= it < record_size
+
+// What follows a step. A cut comes when so many bytes of the next record have been written.
+type Power = steady | save | cut(Written)
+
+test "through any power cuts, the driver agrees with the list as it was last saved" (
+  first: SmallOrder,
+  steps: List<(Step, Power)>,
+) {
+  var driver = Dispenser(config, sloped_curve()), model = Model {}, saved = Model {}
+  var slots = [[u8(255); record_size]; 2]
+  lesson: List<Step> = [:start(50), :pulses(:steady, 27), :wait(:closing), :collect, :start(first)]
+  ending: List<Step> = [:cancel, :wait(:closing), :collect]
+
+  for (step, power) in lesson.map(taught => (taught, Power.save)) + steps {
+    model.step(edit driver, step)
+    match power {
+      :steady => {}
+      :save => {
+        record = driver.save()
+        slots[Int(record.slot)] = record.bytes
+        saved = model
+      }
+      :cut(written) => {
+        record = driver.save()
+        slots[Int(record.slot)][..written].copy_from(record.bytes[..written])
+        driver = Dispenser.restore(config, slots[0], slots[1])
+        model = copy saved
+        model.see_restored(driver)
+      }
+    }
+  }
+
   for step in ending { model.step(edit driver, step) }
   expect model.order is none and driver.totals.fills == model.customer
 }
