@@ -8,6 +8,9 @@
 // Numbers are little-endian, so both ends hold the low byte of the record's number. The record that
 // it's written over has another, so a write that stops partway leaves ends that differ. The
 // checksum alone would miss one such write in four billion.
+
+part proofs/record
+
 import crc
 import ./units { Figure }
 
@@ -39,6 +42,10 @@ pub data Contents {
 }
 
 pub fn encode(contents: Contents) -> Record {
+  claim holds(result.bytes, contents) and result.number == contents.number
+  claim (result.slot is :first) == (contents.number % 2 == 1)
+  claim never panics
+
   var bytes = [u8(0); size]
   bytes.store_le64(0, u64(contents.number))
   bytes.store_le64(coasting_at, u64(contents.coasting))
@@ -56,6 +63,13 @@ pub fn encode(contents: Contents) -> Record {
 
 // Returns none if the bytes are damaged. Whether the figures make sense is left to the caller.
 pub fn decode(bytes: [u8]) -> Contents? {
+  claim if result is some(contents) { holds(bytes, contents) }
+  claim every contents: Contents {
+    if holds(bytes, contents) { result == contents }
+  }
+
+  claim never panics
+
   if not is_intact(bytes) { return none }
   Contents {
     number: try Figure.of(bytes.load_le64(0)),
@@ -77,13 +91,44 @@ fn is_intact(bytes: [u8]) -> Bool {
 fn store(edit bytes: [u8; size], at: Size, figures: [Figure]) {
   require at + 8 * figures.size <= size
 
-  for i, figure in figures { bytes.store_le64(at + 8 * i, u64(figure)) }
+  claim has_figures(bytes, at, figures)
+  claim every i in 0..at { bytes[i] == (old bytes)[i] }
+
+  for i, figure in figures {
+    invariant has_figures(bytes, at, figures[..i])
+    invariant every before in 0..at { bytes[before] == (old bytes)[before] }
+
+    bytes.store_le64(at + 8 * i, u64(figure))
+  }
 }
 
 fn load<n>(bytes: [u8], at: Size) -> [Figure; n]? {
   require at + 8 * n <= bytes.size
 
+  claim (result is not none) == every i in 0..n { bytes.load_le64(at + 8 * i) < 1 << 63 }
+  claim if result is some(found) { has_figures(bytes, at, found) }
+
   var figures: [Figure; n] = [0; n]
   for i in 0..n { figures[i] = try Figure.of(bytes.load_le64(at + 8 * i)) }
   figures
+}
+
+// The claims are written in these terms, which are never compiled.
+
+pub spec fn holds(bytes: [u8], contents: Contents) -> Bool {
+  bytes.size == size
+    and bytes[size - 1] == bytes[0]
+    and bytes[version_at] == version
+    and bytes.load_le32(checksum_at) == crc.crc32_of(0, bytes[..checksum_at])
+    and bytes.load_le64(0) == contents.number
+    and bytes.load_le64(coasting_at) == contents.coasting
+    and has_figures(bytes, shutoff_at, contents.shutoff)
+    and has_figures(bytes, curve_at, contents.curve)
+    and has_figures(bytes, totals_at, contents.totals)
+    and has_figures(bytes, sale_at, contents.sale)
+}
+
+spec fn has_figures(bytes: [u8], at: Size, figures: [Figure]) -> Bool {
+  at + 8 * figures.size <= bytes.size
+    and every i in 0..figures.size { bytes.load_le64(at + 8 * i) == figures[i] }
 }
