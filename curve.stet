@@ -23,6 +23,13 @@ type Segment { from: Point, span: Period = 0, slope: Int = 0 }
 
 // The last point has a level segment, which also fills the slots that are left.
 pub type Curve { segments: [Segment; max_points] }
+  // So a curve follows from where its segments start, and that's all that has to be saved.
+  claim every i in 0..max_points {
+    @segments[i].leads_to(
+      @segments[min(i + 1, max_points - 1)].from,
+      @segments[max_points - 1].from,
+    )
+  }
 
 // A curve for a meter that hasn't been calibrated, from the one figure in its data sheet.
 pub fn Curve.flat(nanoliters_per_pulse: PulseVolume) -> Curve {
@@ -72,6 +79,8 @@ pub fn Curve.pulse_volume(self, period: Period) -> PulseVolume {
 
 // What's saved of a curve: the period and the volume at which each segment starts.
 internal fn Curve.figures(self) -> [Figure; 2 * max_points] {
+  claim @has_figures(result)
+
   var figures: [Figure; 2 * max_points] = [0; 2 * max_points]
   for i, segment in @segments {
     figures[2 * i] = segment.from.period
@@ -83,6 +92,10 @@ internal fn Curve.figures(self) -> [Figure; 2 * max_points] {
 
 // Returns none unless the periods rise to a last point, which fills the slots that are left.
 internal fn restore(figures: [Figure; 2 * max_points]) -> Curve? {
+  claim every curve: Curve {
+    if curve.has_figures(figures) { result == curve }
+  }
+
   var points = [Point { period: 0, volume: 1 }; max_points], count = 1
   for i in 0..max_points {
     period = try Period.of(figures[2 * i])
@@ -102,6 +115,12 @@ spec fn Segment.joins(self, from: Point, to: Point) -> Bool {
     and -@span < @slope * @span - (to.volume - from.volume) * slope_unit < @span
 }
 
+spec fn Segment.leads_to(self, next: Point, last: Point) -> Bool {
+  if next.period <= @from.period { return self == Segment { from: last } and next == last }
+  @span == next.period - @from.period
+    and @slope == (next.volume - @from.volume) * slope_unit / @span
+}
+
 spec fn Segment.volume_at(self, period: Int) -> Int {
   @from.volume + (max(min(period - @from.period, @span), 0) * @slope).floor_div(slope_unit)
 }
@@ -109,5 +128,11 @@ spec fn Segment.volume_at(self, period: Int) -> Int {
 spec fn Curve.is_in_segment(self, period: Int, index: Int) -> Bool {
   every i in 1..max_points {
     if i >= index { (@segments[i].from.period <= period) == (i == index) }
+  }
+}
+
+spec fn Curve.has_figures(self, figures: [Figure; 2 * max_points]) -> Bool {
+  every i in 0..max_points {
+    figures[2 * i] == @segments[i].from.period and figures[2 * i + 1] == @segments[i].from.volume
   }
 }

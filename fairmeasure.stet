@@ -5,6 +5,8 @@
 
 pub module
 
+part proofs/power_cut
+
 import ./calibration
 import ./config
 import ./curve
@@ -77,6 +79,11 @@ pub unique type Dispenser {
 
   // Only a pulse can change how the next one is classified.
   claim every pub method except [pulse] { identical(@meter, old @meter) }
+
+  claim @last_record >= 0
+  claim every pub method except [save] { @last_record == old @last_record }
+  claim @totals.can_cover(@sale)
+  claim if @sale is some(fill) { fill.number == @totals.fills + 1 }
 
 pub fn Dispenser.new(config: Config, curve: Curve) -> Dispenser {
   claim result.sale is none and result.totals.pulses == 0 and result.totals.charged_ml == 0
@@ -229,7 +236,6 @@ pub fn Dispenser.start(edit self, ordered_ml: Order, now: Time) -> Valve fails R
     @sale is some(fill) and fill.target == ordered_ml * 1_000 * (1_000 + @config.overfill_per_mille)
   }
 
-  claim if succeeds { @sale is some(fill) and fill.number == @totals.fills + 1 }
   claim identical(@totals, old @totals)
 
   if @sale is not none { fail :busy }
@@ -308,6 +314,17 @@ pub fn Dispenser.collect(edit self) -> Receipt? {
 // Gives the next record, for the kiosk to write to its slot. Finish that write before starting the
 // next record's, so that one slot always holds a whole record.
 pub fn Dispenser.save(edit self) -> Record {
+  claim identical(@sale, old @sale) and identical(@totals, old @totals)
+  claim identical(@shutoff, old @shutoff)
+  claim result.number == old @last_record + 1 and @last_record == result.number
+  claim (result.slot is :first) == (result.number % 2 == 1)
+  claim record.holds(result.bytes, @contents())
+
+  // It's called while the valve is open.
+  claim never panics except [units.plus]
+  claim never allocates
+  claim terminates
+
   @last_record = units.plus(@last_record, 1)
   record.encode(@contents())
 }
@@ -328,6 +345,15 @@ fn Dispenser.contents(self) -> Contents {
 // clock may start again anywhere.
 pub fn Dispenser.restore(config: Config, first: [u8], second: [u8]) -> Dispenser
     fails NoSoundRecord {
+  claim if succeeds {
+    result.valve() is :closed and identical(result.config, config)
+  }
+
+  claim if succeeds { result.sale?.phase is none | some(:paused(_) | :finished) }
+  claim never panics
+  claim never allocates
+  claim terminates
+
   from_first = from_record(first, config)
   from_second = from_record(second, config)
   is_second_later = (from_second?.last_record else 0) > (from_first?.last_record else 0)

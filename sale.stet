@@ -45,11 +45,15 @@ pub type Sale {
 }
   // The valve is never open, or waiting to open again, for a can that's full or a canceled fill.
   claim if @phase is :pouring | :paused(_) { @poured < @target and @interruption != :canceled }
-  claim @target >= @ordered_ml * 1_000_000
+  claim @ordered_ml * 1_000_000 <= @target <= @ordered_ml * 1_255_000
 
   // Only canceling ends a fill short.
   claim if @phase is :finished { @poured >= @target or @interruption == :canceled }
   claim if @phase is :closing(some(reason)) | :paused(reason) { @interruption == reason }
+
+  // Its counts agree with each other.
+  claim units.could_measure(@water_pulses, @poured) and @air_pulses >= 0
+  claim 0 <= @flow_micros <= @water_pulses * units.max_period
 
 pub type Receipt {
   pub readonly number: Int,
@@ -265,6 +269,10 @@ internal fn Sale.figures(self) -> [Figure; 10] {
 
 // Brings a fill back with its valve already shut. Returns none if no fill has such figures.
 internal fn restore(number: Int, figures: [Figure; 10], config: Config) -> Sale? {
+  claim if result is some(fill) {
+    fill.number == number and fill.phase is :paused(_) | :finished
+  }
+
   [
     order,
     target,
@@ -309,6 +317,8 @@ internal fn restore(number: Int, figures: [Figure; 10], config: Config) -> Sale?
 
 // As `settle`, but it never opens the valve, since the can may have gone.
 fn Sale.settle_after_cut(edit self, reason: Interruption?, config: Config) {
+  proved require reason is none or reason == @interruption
+
   if @is_over() {
     @phase = :finished
   } else {
@@ -321,3 +331,21 @@ fn Sale.settle_after_cut(edit self, reason: Interruption?, config: Config) {
 // These let proved.stet compare the private fields with what really happened.
 internal spec fn Sale.dry_spell_start(self) -> Int { @dry_since }
 internal spec fn Sale.dry_spell_has_air(self) -> Bool { @is_in_air }
+
+// Whether this is the saved fill with all its counts, stopped as a power cut has to leave it.
+internal spec fn Sale.is_restored_from(self, saved: Sale, config: Config) -> Bool {
+  due: Phase = match saved.phase {
+    _ if saved.poured >= saved.target or saved.interruption == :canceled => :finished
+    :closing(some(reason)) | :paused(reason) => :paused(reason)
+    _ if saved.doubtful > config.doubtful_allowance_ml * 1_000_000 => :paused(:air)
+    else => :paused(:power_cut)
+  }
+
+  had_shut = saved.phase is :paused(_) | :finished
+  @phase == due
+    and (due is :paused(_) or @interruption == saved.interruption)
+    and @has_missed_pulses == (saved.has_missed_pulses or not had_shut)
+    and (@number, @ordered_ml, @target) == (saved.number, saved.ordered_ml, saved.target)
+    and (@poured, @doubtful, @flow_micros) == (saved.poured, saved.doubtful, saved.flow_micros)
+    and (@water_pulses, @air_pulses) == (saved.water_pulses, saved.air_pulses)
+}

@@ -29,6 +29,7 @@ pub type Shutoff {
   estimate: Estimate? = none,
   trial: Trial? = none,
 }
+  claim @lead == (@estimate?.lead() else 0)
 
 pub fn Shutoff.new() -> Shutoff { Shutoff {} }
 
@@ -116,4 +117,9 @@ internal fn restore(figures: [Figure; 3]) -> Shutoff? {
     }
     else => none
   }
+}
+
+// Whether this knows all that the saved one had learned, and is measuring nothing.
+internal spec fn Shutoff.is_restored_from(self, saved: Shutoff) -> Bool {
+  @estimate == saved.estimate and @lead == saved.lead and @trial is none
 }

@@ -29,7 +29,10 @@ pub type Totals {
   pub readonly interrupted_fills: Int = 0,
   pub readonly charged_ml: Int = 0,
 }
-  claim @pulses == @sale_pulses + @air_pulses + @leak_pulses
+  claim @pulses == @sale_pulses + @air_pulses + @leak_pulses and @air_pulses >= 0
+  claim could_measure(@sale_pulses, @delivered) and could_measure(@leak_pulses, @leaked)
+  claim @leaks >= Int(@is_leaking) and @lost_since_sale <= @leaked + @suspect
+  claim 0 <= @interrupted_fills <= @fills and 0 <= @charged_ml <= @fills * units.max_order
 
 pub fn Totals.delivered_ml(self) -> Int {
   claim result * 1_000_000 <= @delivered < (result + 1) * 1_000_000
@@ -76,6 +79,8 @@ internal fn Totals.add_suspect(edit self, volume: PulseVolume, config: Config) {
 }
 
 fn Totals.add_loss(edit self, volume: PulseVolume, config: Config) {
+  proved require @lost_since_sale + volume <= @leaked + @suspect
+
   @lost_since_sale = plus(@lost_since_sale, volume)
   if not @is_leaking and is_alarming(@lost_since_sale, config) {
     @is_leaking = true
@@ -166,3 +171,10 @@ internal fn restore(figures: [Figure; 13], config: Config) -> Totals? {
 
 // This lets proved.stet compare the private field with what really happened.
 internal spec fn Totals.alarm_tally(self) -> Int { @lost_since_sale }
+
+// Whether these are the saved books, with the alarm set by the limit in `config`.
+internal spec fn Totals.are_restored_from(self, saved: Totals, config: Config) -> Bool {
+  @is_leaking == (saved.lost_since_sale > config.leak_alarm_ml * 1_000_000)
+    and @leaks == saved.leaks + Int(@is_leaking and not saved.is_leaking)
+    and self == Totals { ..saved, is_leaking: @is_leaking, leaks: @leaks }
+}
