@@ -345,6 +345,16 @@ fn Dispenser.contents(self) -> Contents {
 // clock may start again anywhere.
 pub fn Dispenser.restore(config: Config, first: [u8], second: [u8]) -> Dispenser
     fails NoSoundRecord {
+  spec first_number = from_record(first, config)?.last_record
+  spec second_number = from_record(second, config)?.last_record
+  spec uses_first = first_number is some(a) and not (second_number is some(b) and b > a)
+
+  claim fails == (first_number is none and second_number is none)
+  claim if succeeds {
+    from_record(if uses_first { first } else { second }, config) is some(chosen)
+      and identical(result, chosen)
+  }
+
   claim if succeeds {
     result.valve() is :closed and identical(result.config, config)
   }

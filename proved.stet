@@ -44,6 +44,34 @@ pub fn serve(edit driver: Dispenser, ordered_ml: Order, now: Time, events: [Even
   driver.collect()
 }
 
+// The same goes for the rest of a fill that's under way, such as one that was restored.
+pub fn serve_the_rest(edit driver: Dispenser, events: [Event]) -> Receipt? {
+  spec before = old driver.totals.delivered
+
+  claim if result is some(receipt) {
+    (old driver.sale) is some(fill)
+      and receipt.number == fill.number
+      and receipt.charged_ml <= fill.ordered_ml
+      and receipt.charged_ml * 1_000_000 <= fill.poured + driver.totals.delivered - before
+      and (driver.totals.delivered - before >= fill.remaining()
+        or fill.interruption == :canceled
+        or events.any(event => event is :cancel(_)))
+  }
+
+  begun = driver.sale else return none
+  for index, event in events {
+    invariant fairmeasure.has_gained(begun, driver.sale, driver.totals.delivered - before)
+    invariant driver.sale?.number == begun.number and driver.totals.delivered >= before
+    invariant driver.sale?.interruption != :canceled
+      or begun.interruption == :canceled
+      or events[..index].any(past => past is :cancel(_))
+
+    apply(edit driver, event)
+  }
+
+  driver.collect()
+}
+
 // However long a fill is paused, and whatever leaks or blows through the meter in that time, the
 // valve stays shut, and the fill then resumes with exactly what remained.
 pub fn wait_then_resume(edit driver: Dispenser, events: [Event], now: Time) -> Bool {
@@ -64,6 +92,15 @@ pub fn wait_then_resume(edit driver: Dispenser, events: [Event], now: Time) -> B
   (driver.resume(now) catch _ { return false }) is :open
 }
 
+// Resumes a paused fill, such as one that was restored, or else starts a new one.
+fn open_tap(edit driver: Dispenser, ordered_ml: Order, now: Time) -> Valve {
+  if driver.sale?.phase is some(:paused(_)) {
+    driver.resume(now)
+  } else {
+    driver.start(ordered_ml, now)
+  }
+}
+
 // Whatever happens during a fill, the valve is never open once more than the allowance of doubtful
 // water has passed since it was started or last resumed. The result is how much has.
 pub fn stay_within_allowance(
@@ -76,7 +113,7 @@ pub fn stay_within_allowance(
 
   claim driver.valve() is :closed or result <= allowance
 
-  _ = driver.start(ordered_ml, now) catch _ { return proof_only(0) }
+  _ = open_tap(edit driver, ordered_ml, now) catch _ { return proof_only(0) }
   spec var doubtful = 0
   for event in events {
     // The rule holds after each event, and not just after the last.
@@ -241,11 +278,11 @@ pub fn stop_exactly_when_due(
   now: Time,
   events: [Event],
 ) -> ProofOnly<Bool> {
-  require driver.sale is none
+  require driver.sale?.phase is none | some(:paused(_))
 
   claim result
 
-  _ = driver.start(ordered_ml, now) catch _ { return proof_only(false) }
+  _ = open_tap(edit driver, ordered_ml, now) catch _ { return proof_only(false) }
   spec var watch = Watch { switched_at: now, dry_since: now }
   spec var is_right = true
   for event in events {
@@ -285,7 +322,8 @@ pub fn fall_silent(
   silent_from: Time,
   ticks: Size,
 ) {
-  require driver.sale is none and started_at <= silent_from
+  require driver.sale?.phase is none | some(:paused(_))
+  require started_at <= silent_from
   proved require every event in events { event.time() <= silent_from }
 
   spec longest_closing = old driver.config.closing_micros + tick_micros
@@ -295,7 +333,7 @@ pub fn fall_silent(
     driver.sale?.phase is some(:paused(_) | :finished)
   }
 
-  _ = driver.start(ordered_ml, started_at) catch _ { return }
+  _ = open_tap(edit driver, ordered_ml, started_at) catch _ { return }
   for event in events {
     invariant driver.sale is some(fill)
       and max(fill.switched_at, fill.dry_spell_start()) <= silent_from
@@ -332,15 +370,32 @@ fn make(edit driver: Dispenser, call: Call) -> Receipt? {
   none
 }
 
+// The laws about days hold however the driver began.
+pub type Origin = new(Curve) | restored(first: List<u8>, second: List<u8>)
+
+fn power_on(config: Config, origin: Origin) -> Dispenser? {
+  claim if origin is :new(_) {
+    result is some(driver)
+      and accounts(driver.totals) == (0, 0, 0, 0, 0, 0)
+      and (driver.totals.alarm_tally(), driver.totals.leaks) == (0, 0)
+      and (driver.totals.fills, driver.totals.interrupted_fills) == (0, 0)
+  }
+
+  match origin {
+    :new(curve) => Dispenser(config, curve)
+    :restored(first, second) => Dispenser.restore(config, first, second) catch _ { return none }
+  }
+}
+
 // The leak alarm is on exactly while the leakage and the suspect pulses since a can last got water
 // are worth more than `leak_alarm_ml`, and `leaks` is the number of times that it has come on.
-pub fn report_leaks(config: Config, curve: Curve, calls: [Call]) -> ProofOnly<Bool> {
+pub fn report_leaks(config: Config, origin: Origin, calls: [Call]) -> ProofOnly<Bool> {
   claim result
 
-  var driver = Dispenser(config, curve)
+  var driver = power_on(config, origin) else return proof_only(true)
   spec tolerance = config.leak_alarm_ml * 1_000_000
-  spec var lost = 0
-  spec var alarms = 0
+  spec var lost = driver.totals.alarm_tally()
+  spec var alarms = driver.totals.leaks
   for call in calls {
     invariant driver.config == config and driver.totals.alarm_tally() == lost
 
@@ -358,13 +413,13 @@ pub fn report_leaks(config: Config, curve: Curve, calls: [Call]) -> ProofOnly<Bo
 
 // `fills` is the number of receipts, and `interrupted_fills` is the number of those whose fill was
 // ever stopped before its can was full, even if it then finished. A top-up doesn't count.
-pub fn count_fills(config: Config, curve: Curve, calls: [Call]) -> ProofOnly<Bool> {
+pub fn count_fills(config: Config, origin: Origin, calls: [Call]) -> ProofOnly<Bool> {
   claim result
 
-  var driver = Dispenser(config, curve)
-  spec var fills = 0
-  spec var interrupted = 0
-  spec var was_held = false
+  var driver = power_on(config, origin) else return proof_only(true)
+  spec var fills = driver.totals.fills
+  spec var interrupted = driver.totals.interrupted_fills
+  spec var was_held = driver.sale?.interruption is not none
   for call in calls {
     invariant was_held == (driver.sale is some(fill) and fill.interruption is not none)
 
@@ -381,13 +436,12 @@ pub fn count_fills(config: Config, curve: Curve, calls: [Call]) -> ProofOnly<Boo
 
 // However many customers are served, the books have every pulse and every receipt's charge, and the
 // kiosk never charges for more than it delivered. Only a pulse changes what the accounts hold.
-pub fn balance_books(config: Config, curve: Curve, calls: [Call]) -> ProofOnly<Bool> {
+pub fn balance_books(config: Config, origin: Origin, calls: [Call]) -> ProofOnly<Bool> {
   claim result
 
-  var driver = Dispenser(config, curve)
-  if accounts(driver.totals) != (0, 0, 0, 0, 0, 0) { return proof_only(false) }
-  spec var pulses = 0
-  spec var charged_ml = 0
+  var driver = power_on(config, origin) else return proof_only(true)
+  spec var pulses = driver.totals.pulses
+  spec var charged_ml = driver.totals.charged_ml
   for call in calls {
     invariant charged_ml * 1_000_000 + (driver.sale?.poured else 0) <= driver.totals.delivered
 
