@@ -318,7 +318,7 @@ pub fn Dispenser.save(edit self) -> Record {
   claim identical(@shutoff, old @shutoff)
   claim result.number == old @last_record + 1 and @last_record == result.number
   claim (result.slot is :first) == (result.number % 2 == 1)
-  claim record.holds(result.bytes, @contents())
+  claim @is_saved_in(result.bytes)
 
   // It's called while the valve is open.
   claim never panics except [units.plus]

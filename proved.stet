@@ -1,7 +1,7 @@
 // Laws about whole fills and days. This file is only for its proofs, and users can't import it.
 import ./fairmeasure {
-  Config, Curve, Dispenser, Order, Phase, Receipt, Sale, Time, Totals, Valve, is_held,
-  is_owed_water,
+  Config, Curve, Dispenser, Order, Phase, Receipt, Record, Sale, Time, Totals, Valve, is_held,
+  is_owed_water, record_size,
 }
 
 // Anything that can happen during a fill, at any time and in any order.
@@ -471,4 +471,114 @@ fn accounts(totals: Totals) -> (Int, Int, Int, Int, Int, Int) {
     totals.leaked,
     totals.suspect,
   )
+}
+
+// The kiosk's storage. A write goes from the first byte to the last, and may stop anywhere.
+type Slots { first: [u8; record_size], second: [u8; record_size] }
+pub type Written = Int where 0 <= it <= record_size
+
+// Whether one slot has this driver's record, if it has made one, and the other awaits the next.
+spec fn Slots.keep(self, saved: Dispenser) -> Bool {
+  next = saved.last_record + 1
+  if next == 1 { return awaits(@first, 1) and awaits(@second, 2) }
+  saved.has_room_to_count()
+    and if next % 2 == 1 {
+      awaits(@first, next) and saved.is_saved_in(@second)
+    } else {
+      awaits(@second, next) and saved.is_saved_in(@first)
+    }
+}
+
+// Whether a slot is torn, blank or has the record from two before, and doesn't end as `next` will.
+spec fn awaits(slot: [u8; record_size], next: Int) -> Bool {
+  end = slot[record_size - 1]
+  number = slot.load_le64(0)
+  end != next % 256
+    and (slot[0] != end or number is 0 | 0xffff_ffff_ffff_ffff or number == next - 2)
+}
+
+fn Slots.write(edit self, record: Record, written: Written) {
+  match record.slot {
+    :first => overwrite(edit @first, record.bytes, written)
+    :second => overwrite(edit @second, record.bytes, written)
+  }
+}
+
+fn overwrite(edit slot: [u8; record_size], bytes: [u8; record_size], written: Written) {
+  claim if written == 0 { slot == old slot } else { slot[0] == bytes[0] }
+  claim if written == record_size {
+    slot == bytes
+  } else {
+    slot[record_size - 1] == (old slot)[record_size - 1]
+  }
+
+  slot[..written].copy_from(bytes[..written])
+}
+
+// Saves the driver, and writes so much of the record. `saved` is the driver as it was at the last
+// write that finished.
+fn Slots.save(edit self, edit driver: Dispenser, written: Written, saved: ProofOnly<Dispenser>) {
+  proved require @keep(saved) and driver.last_record == saved.last_record
+
+  claim if driver.has_room_to_count() {
+    if written == record_size { @keep(driver) } else { @keep(saved) }
+  }
+
+  record = driver.save()
+  prove record.bytes[0] == record.number % 256
+  @write(record, written)
+}
+
+fn Slots.restore(self, config: Config, saved: ProofOnly<Dispenser>) -> Dispenser? {
+  proved require @keep(saved)
+
+  claim (result is none) == (saved.last_record == 0)
+  claim if result is some(driver) {
+    driver.is_restored_from(saved, config) and driver.valve() is :closed
+  }
+
+  spec latest = if saved.last_record % 2 == 1 { @first } else { @second }
+  proof if saved.last_record > 0 { fairmeasure.comes_back(saved, latest, config) }
+  Dispenser.restore(config, @first, @second) catch _ { return none }
+}
+
+// A cut comes when so many bytes of a record have been written, and the settings may then change.
+pub type Step = call(Call) | save | cut(Written, Config)
+
+// A kiosk begins with blank slots. However many cuts there are, each brings the driver back as it
+// was at the last write that finished, with the valve shut and just what remained of its fill.
+// Restoring only fails if no write has ever finished.
+pub fn survive_cuts(config: Config, curve: Curve, blank: u8, steps: [Step]) -> ProofOnly<Bool> {
+  require blank is 0 | 255
+
+  claim result
+
+  var driver = Dispenser(config, curve)
+  var slots = Slots { first: [blank; record_size], second: [blank; record_size] }
+  spec var saved = driver
+  spec var is_right = true
+  for step in steps {
+    invariant is_right
+    invariant slots.keep(saved) and driver.last_record == saved.last_record
+
+    if step is :call(call) {
+      _ = make(edit driver, call)
+      continue
+    }
+
+    written: Written = if step is :cut(count, _) { count } else { record_size }
+    slots.save(edit driver, written, proof_only(saved))
+    if not driver.has_room_to_count() { break }
+    spec saved = if written == record_size { driver } else { saved }
+
+    :cut(_, settings) = step else continue
+    driver = slots.restore(settings, proof_only(saved)) else Dispenser(settings, curve)
+    spec is_right = is_right
+      and driver.valve() is :closed
+      and (saved.last_record == 0
+        or (driver.is_restored_from(saved, settings)
+          and driver.sale?.remaining() == saved.sale?.remaining()))
+  }
+
+  proof_only(is_right)
 }
