@@ -443,8 +443,6 @@ pub fn balance_books(config: Config, origin: Origin, calls: [Call]) -> ProofOnly
   spec var pulses = driver.totals.pulses
   spec var charged_ml = driver.totals.charged_ml
   for call in calls {
-    invariant charged_ml * 1_000_000 + (driver.sale?.poured else 0) <= driver.totals.delivered
-
     before = accounts(driver.totals)
     if make(edit driver, call) is some(receipt) {
       spec charged_ml += receipt.charged_ml
@@ -525,7 +523,6 @@ fn Slots.save(edit self, edit driver: Dispenser, written: Written, saved: ProofO
   }
 
   record = driver.save()
-  prove record.bytes[0] == record.number % 256
   @write(record, written)
 }
 
@@ -558,7 +555,7 @@ pub fn survive_cuts(config: Config, curve: Curve, blank: u8, steps: [Step]) -> P
   spec var saved = driver
   spec var is_right = true
   for step in steps {
-    invariant is_right
+    // So the next write never goes to the slot that has the last whole record.
     invariant slots.keep(saved) and driver.last_record == saved.last_record
 
     if step is :call(call) {

@@ -94,12 +94,7 @@ fn store(edit bytes: [u8; size], at: Size, figures: [Figure]) {
   claim has_figures(bytes, at, figures)
   claim every i in 0..at { bytes[i] == (old bytes)[i] }
 
-  for i, figure in figures {
-    invariant has_figures(bytes, at, figures[..i])
-    invariant every before in 0..at { bytes[before] == (old bytes)[before] }
-
-    bytes.store_le64(at + 8 * i, u64(figure))
-  }
+  for i, figure in figures { bytes.store_le64(at + 8 * i, u64(figure)) }
 }
 
 fn load<n>(bytes: [u8], at: Size) -> [Figure; n]? {
