@@ -1,5 +1,5 @@
 # fairmeasure
-A driver for a water kiosk with a pulse meter and a slow valve. It turns each pulse into a volume by a curve made from test fills, and doesn't charge for the racing pulses of air. It learns how early to close the valve, and tops the can up if too little came through. It reports milliliters delivered, interrupted fills and leaks.
+A driver for a water kiosk with a pulse meter and a slow valve. It turns each pulse into a volume by a curve made from test fills, and doesn't charge for the racing pulses of air. It learns how early to close the valve, and tops the can up if too little came through. It reports milliliters delivered, interrupted fills and leaks, and can carry on after a power cut.
 
 It touches no hardware and reads no clock. You tell it what happened and when, and set the valve to what it answers.
 
@@ -46,17 +46,18 @@ This prints `20042 ml delivered, 20000 ml charged`. The extra is the overfill, 2
 | `start(ml, now)` | A customer has paid |
 | `pause(now)`, `resume(now)`, `cancel(now)` | A button is pressed. A fill also pauses itself after 10 seconds with no water, or when the main sputters |
 | `collect()` | To take a finished fill's receipt, and free the tap |
+| `save()`, `Dispenser.restore(config, first, second)` | To carry on after a power cut, as shown below |
 | `sale`, `totals` | To read the current fill's phase and `remaining_ml()`, or the volumes, pulses, interrupted fills and leak alarm so far |
 
 Times are microseconds on a clock that doesn't wrap, so widen a 32-bit timer first. Calls mustn't overlap, so mask the meter's interrupt around the others.
 
-**To calibrate,** begin with `Curve.flat(nanoliters_per_pulse)` from the meter's data sheet. Fill a whole can at each of five or more steady rates, weigh it, and keep `receipt.as_test_fill(measured_ml)`. Then call `driver.set_curve(calibrate(fills))`, and save the fills for the next start. The driver only notices a gross mistake, so:
+**To calibrate,** begin with `Curve.flat(nanoliters_per_pulse)` from the meter's data sheet. Fill a whole can at each of five or more steady rates, weigh it, and keep `receipt.as_test_fill(measured_ml)`. Then call `driver.set_curve(calibrate(fills))`, and save the driver, whose record has the curve. The driver only notices a gross mistake, so:
 - Spread the rates from the slowest flow that the kiosk sees to the fastest. A flow that's slower than any test fill goes on, since a trickle may be all that there is that day. The curve is level beyond its ends, so that flow overfills. Calibrated down to 1.5 liters a minute, the simulated kiosk pours 21 liters for an order of 20 at 1 liter a minute, and 31 at 0.3.
 - Don't stop at two, as the short example above does. On the simulated kiosk, that leaves a can up to about 100 ml short at the rates between them.
 - Weigh to within half the overfill, which is 20 ml in a 20-liter can, and check that the valve doesn't drip into the can first.
 
 **A mistyped weight** is refused in two places, and exactly four times passes in both:
-- `as_test_fill` gives none if `measured_ml` is more than four times the receipt's `delivered_ml`, or less than a quarter of it. It also gives none for a fill that was interrupted or had air in it. A curve that's itself that far out gets true weights refused, so go back to the data sheet's.
+- `as_test_fill` gives none if `measured_ml` is more than four times the receipt's `delivered_ml`, or less than a quarter of it. It also gives none for a fill that was interrupted, had air in it or was restored from before its valve had shut. A curve that's itself that far out gets true weights refused, so go back to the data sheet's.
 - `calibrate` fails with `inconsistent(smallest, largest)` if one fill's volume per pulse is more than four times another's. Those are positions in your list, from 0, each the first among equals. `no_fills` and `impossible(position)` come first.
 
 Smaller slips get through, as do hand-written fills that are all wrong alike.
@@ -64,6 +65,59 @@ Smaller slips get through, as do hand-written fills that are all wrong alike.
 **To try it without hardware,** `import kiosk/fairmeasure/simulation` has a `Kiosk` with mains, a valve and a meter. The demo calibrates one, and serves customers through changing pressure, air, a pause and a leak:
 
     stet build demo/main.stet -o tmp/demo && tmp/demo
+
+## Power cuts
+**The valve must close by itself without power.** A restored driver takes it to be shut already.
+
+`driver.save()` gives a record: its `bytes`, its `number`, counting from 1, and its `slot`, which is `first` for odd numbers and `second` for even ones. There are always `record_size` bytes, which is 358, and they mean the same on every processor. The kiosk stores them, by this routine:
+1. **Write every record to its slot,** and finish that write before the next. If one fails, write the same record again. Writing one slot mustn't disturb the other, so on flash give each its own sector. Mask the interrupt for `save`, but not for the write.
+2. **Save after each `start`, and before opening the valve.**
+3. **Save about once a second during a fill.**
+4. **Save before and after `collect`.** Settle the receipt between the two, or a cut could lose it.
+5. **Ignore a receipt whose `number` is already settled.** Fills are numbered from 1. A restored one keeps its number, and later ones go on from there.
+
+```stet
+import kiosk/fairmeasure { Config, Curve, Dispenser, record_size }
+
+fn main() {
+  config = Config { racing_period: 3_000, coasting_pulses: 48, closing_micros: 3_000_000 }
+  var slots = [[u8(255); record_size]; 2]  // This stands for the kiosk's storage.
+
+  var driver = power_on(config, slots)
+  _ = driver.start(1_000, 0)
+  save(edit driver, edit slots)  // Open the valve only once this is written.
+  for n in 1..=250 {
+    _ = driver.pulse(n * 10_000)
+    if n % 100 == 0 { save(edit driver, edit slots) }
+  }
+
+  driver = power_on(config, slots)  // The power has failed, and come back.
+  if driver.sale is some(fill) {
+    Console.print("fill {fill.number} is {fill.phase}, with {fill.remaining_ml()} ml to go")
+  }
+}
+
+fn save(edit driver: Dispenser, edit slots: [[u8; record_size]; 2]) {
+  record = driver.save()
+  slots[Int(record.slot)] = record.bytes
+}
+
+fn power_on(config: Config, slots: [[u8; record_size]; 2]) -> Dispenser {
+  Dispenser.restore(config, slots[0], slots[1]) catch e {
+    Log.line("starting new books: {e}")
+    Dispenser(config, Curve.flat(2_000_000))
+  }
+}
+```
+This prints `fill 1 is paused(power_cut), with 600 ml to go`.
+
+**What came after the last save is lost.** So that water is free, as the last 100 ml are above, and so is what passes while the valve closes. A receipt that was collected may come again. On the simulated kiosk, a cut at 15 liters a minute leaves the can under 700 ml over.
+
+`restore` uses the sound record with the higher number, or the first on a tie, and numbering goes on from there. Give it just the `record_size` bytes of each slot. A record isn't sound if it's blank, has the wrong length, was partly written, fails its CRC-32 or holds figures that would break a rule. If neither is sound, it fails with `NoSoundRecord`. A new driver numbers its records and fills from 1 again, so give it blank slots, and forget which numbers were settled.
+- The curve, the totals, what counts toward the leak alarm, what was learned of the valve, the coasting pulses still due and the fill come back exactly. A closing that was still being measured teaches nothing.
+- The clock may start again anywhere, and the next pulse is timed as a new driver's first is.
+- The settings may be new, and apply at once, except that a saved fill keeps its overfill. If a lower limit turns the leak alarm on, that counts as its coming on.
+- A fill that was full or canceled comes back finished. One that was closing or paused for a reason is paused for that reason, and otherwise one that's past its doubtful allowance is paused for `air`. Any other is paused for `power_cut`, and counts as interrupted. Water is leakage until a `start` or a `resume`.
 
 ## When the main sputters
 Timing can't always tell water from air. A pulse is *doubtful* if it's booked as air, didn't itself race, and would have belonged to the sale had it been water. It's worth what the curve gives for its period, and is never charged for.
@@ -79,7 +133,7 @@ A race isn't forgotten at rest, since that errs toward the customer. Its coastin
 ## The leak alarm
 Water that passes the shut valve is leakage. A pulse is *suspect* if it's booked as air, didn't itself race, and would have been leakage had it been water. It's worth what the curve gives for its period. It stays air, so nobody pays for it.
 
-`totals.is_leaking` is true while leakage and suspect pulses together, since a can last got water, are worth more than `leak_alarm_ml`, which is 50 by default. Air alone may set it off, since a shut valve should pass nothing. To see why it's on, read `totals.leaked_ml()` and `totals.suspect_ml()`, which both count from when the driver was made, and round down.
+`totals.is_leaking` is true while leakage and suspect pulses together, since a can last got water, are worth more than `leak_alarm_ml`, which is 50 by default. Air alone may set it off, since a shut valve should pass nothing. To see why it's on, read `totals.leaked_ml()` and `totals.suspect_ml()`, which both count from when the driver was new, and round down.
 
 Racing pulses aren't suspect, so water that leaks while the rotor races doesn't count toward the alarm. **A fine froth can hide a stuck valve.** With 1 ms of air in every 6, the simulated kiosk loses 12.5 liters in a minute with the alarm off.
 
@@ -89,16 +143,16 @@ Air that's too slow to race, as when it blows through a valve that has barely op
 If it never races, nothing makes up for it, and a valve that closes again at once can pass about 200 ml each time. That happens on a quick pause or cancel, and when little is left to pour. **So on a main full of air, an order of 100 ml can finish with an empty cup, and a can that's resumed near its end can finish about 100 ml short.** Both are charged in full. There's no smallest order or top-up. The kiosk chooses what sizes to sell.
 
 ## What's proved
-These hold for any pulses, times and button presses. "Water" and "air" here are what the driver took each pulse for, which the sections above show can be wrong.
+These hold for any pulses, times and button presses, in a new driver or a restored one, whose books go on from its record's. "Water" and "air" here are what the driver took each pulse for, which the sections above show can be wrong.
 - A pulse that's classified as air adds nothing to the can or the charge. It's air exactly if it came sooner than `racing_period` after the last, or is one of the `coasting_pulses` after such a pulse.
 - A customer is never charged for more than they ordered, or for more than the water booked to their sale.
 - Every pulse is booked to exactly one of a sale, air or leakage, and no other call changes those accounts. The total charged is the sum of the receipts, and never more than the total delivered.
 - A sale's or a leak's pulse is booked at what your curve gives for the time since the last pulse. That time counts as a minute if it's longer, or if the pulse is the first. Only `set_curve` changes the curve, and only between sales.
 - A curve passes through its points, stays within two nanoliters of the straight lines between them, and is level beyond its ends.
-- `as_test_fill` gives a test fill exactly if the receipt shows no interruption and no air, and the weight is from a quarter of its `delivered_ml` to four times it.
+- `as_test_fill` gives a test fill exactly if the receipt shows no interruption, no air and no pulses missed in a power cut, and the weight is from a quarter of its `delivered_ml` to four times it.
 - `calibrate` refuses a list exactly if it's empty, has a fill that no curve can hold, or has one whose volume per pulse is more than four times another's. The error is `inconsistent` exactly if that last is its only fault.
 - After `pause`, or once a fill has paused itself, the valve stays shut until `resume`, even if a top-up was due. A tick after the closing time finds the fill paused, or finished if its can is full or it was canceled.
-- `pause` changes nothing in a fill that's already closing or paused for `air`, `no_water` or an earlier pause. Until `resume`, only `cancel` changes that fill's reason.
+- `pause` changes nothing in a fill that's already closing or paused for `air`, `no_water`, `power_cut` or an earlier pause. Until `resume`, only `cancel` changes that fill's reason.
 - After `cancel`, nothing opens the valve for that fill again, and a tick after the closing time makes its receipt ready.
 - Pausing and resuming don't change what remains. Once the valve has shut for a pause, no pulse changes it either, and the fill can always be resumed.
 - A fill that isn't canceled doesn't finish until its whole order has been counted.
@@ -110,15 +164,22 @@ These hold for any pulses, times and button presses. "Water" and "air" here are 
 - The leak alarm is on exactly while the leakage and the suspect pulses since a can last got water are worth more than `leak_alarm_ml`, and `leaks` counts the times that it came on.
 - A suspect pulse is booked as air, and adds nothing to leakage, a can, a charge or a fill's doubtful water. It adds its worth to the suspect total, which nothing else changes.
 - `fills` counts the receipts collected, and `interrupted_fills` counts those whose fill was ever paused or canceled before its can was full.
+- A fill and its receipt have the number that follows the count of receipts collected.
+- `save` changes nothing but the next record's number. Its record is sound under any settings, and brings back all that "Power cuts" lists, so long as the driver has counted no more than 2^62 pulses, fills, alarms or records.
+- A restored fill has exactly the remaining amount that was saved. Whatever the slots hold, a restored driver's valve is closed, and its fill is paused or finished.
+- `restore` uses the sound record with the higher number, or the first on a tie, and fails only if neither is sound. A record with the wrong length or any one byte changed isn't sound.
+- However many writes are cut off, `restore` gives the driver as it was at the last one that finished. This assumes that the slots began as all zeros or all 255s, and that a write replaces a slot's bytes from first to last. Other damage, as from flash that's erased first, gets through no more often than with a CRC-32, which isn't proved.
+- `save` and `restore` always end and never allocate. No bytes make `restore` panic, and `save` can only if the record's number overflows.
 - `pulse` and `tick` always end, never allocate, and can't panic unless a running total overflows, which takes nine billion liters.
 
-The proofs stop at the driver's answers. Calling `tick`, keeping calls from overlapping and moving the valve are up to you. The ranges of times, orders and settings are checked at run time, and one that's out of range panics. The laws about whole fills and days are in proved.stet, and the curve's are in proofs/curve.stet.
+The proofs stop at the driver's answers. Calling `tick`, keeping calls from overlapping, storing the records and moving the valve are up to you. The ranges of times, orders and settings are checked at run time, and one that's out of range panics. The laws about whole fills, days and cuts are in proved.stet, and those about the curve and a single record are in proofs/.
 
 ## What's only tested
 - That the counted water matches the real water. Whole fills are run on the simulated kiosk, whose 20-liter cans come out full and typically under 100 ml over. Nothing has run on real hardware.
 - How `calibrate` turns test fills into a curve's points, which fills its errors name, and the counts of pulses and the time that a receipt gives for a test fill.
 - The prediction, how it's learned, and that a fill with flowing water reaches its end.
-- How much real water a sputtering main adds, and how much air passes for water.
+- That a record's bytes are laid out as record.stet says, and that a receipt remembers that its fill was restored from before the valve had shut.
+- How much real water a sputtering main or a power cut adds, and how much air passes for water.
 - That the interrupt uses only integers. test/integers_only.sh builds `pulse` and `tick` for x86-64, and fails if they or anything that they call, short of a panic's handler, use a floating-point register. It needs `ar`, `nm` and `objdump`, and doesn't look at other processors' code.
 
 bench/main.stet times the interrupt at about 9 ns a pulse on one x86-64 machine, over a year's 1.6 billion pulses.

@@ -1,4 +1,4 @@
-// Laws about whole fills and days. This file is only for its proofs, and users can't import it.
+// Laws about fills, days and power cuts. This file is only for proofs, and users can't import it.
 import ./fairmeasure {
   Config, Curve, Dispenser, Order, Phase, Receipt, Record, Sale, Time, Totals, Valve, is_held,
   is_owed_water, record_size,
