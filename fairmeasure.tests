@@ -399,3 +399,26 @@ test "a record with a right checksum is passed over if its figures break a rule"
   expect Dispenser.restore(tap.config, [], forged.bytes) fails NoSoundRecord {}
   expect Dispenser.restore(tap.config, sound.bytes, forged.bytes).last_record == 1
 }
+
+// Kiosks keep records, so if this has to change, so does the version in record.stet.
+test "the figures of a record, worked by hand" {
+  var tap = Dispenser(long_coast, Curve.flat(2_000_000)), now: Time = 0
+  _ = tap.start(1_000, now)
+  _ = tap.pulses(521, 10 * ms, edit now)
+  _ = tap.wait_for_valve(edit now)
+  _ = tap.collect()
+  _ = tap.pulses(3, 10 * ms, edit now)
+  _ = tap.start(100, now)
+  _ = tap.pulses(10, 10 * ms, edit now)
+  _ = tap.race_then(4, edit now)
+  _ = tap.pause(now)
+  _ = tap.wait_for_valve(edit now)
+  _ = tap.pulses(7, 10 * ms, edit now)
+
+  saved = record.decode(tap.save().bytes) else panic("the record is damaged")
+  ml = 1_000_000
+  expect (saved.number, saved.coasting) == (1, 37) and saved.shutoff == [1, 200_000, 12_500]
+  expect saved.curve[..4] == [0, 2 * ml, 0, 2 * ml]
+  expect saved.totals == [546, 531, 12, 3, 1_062 * ml, 6 * ml, 14 * ml, 0, 0, 14 * ml, 1, 0, 1_000]
+  expect saved.sale == [100, 100_200_000, 20 * ml, 8 * ml, 10, 5, 100 * ms, 1, 1, 0]
+}
