@@ -1,7 +1,8 @@
 # Notes
 
 ## Open questions
-- Which allowance decides whether a restored fill "had passed its doubtful allowance", if the setting has changed? The new one does, since the ticket has every setting but the overfill apply at once. It only chooses between the reasons `air` and `power_cut`.
+- What if an order is lowered so far that the can already has it and its overfill? The ticket has a fill go on pouring or stay paused, but rule 6 forbids an open valve then, and so a paused fill couldn't resume as rule 4 promises. So the change is accepted, and the can is full: a pouring fill closes at once, and a paused one finishes.
+- Should an order be allowed below what's already in the can? It is, since the ticket lists no such refusal. The charge follows the new order, so the rest is free: 19 liters changed to 1 ml are charged as 1 ml. A kiosk that doesn't want that has to check `delivered_ml()` first.
 
 ## Rules that must always hold
 1. I'm never charged for a pulse that was classified as air, and a doubtful or suspect pulse is still air.
@@ -17,8 +18,15 @@
 11. A power cut never costs me water that I paid for. My restored fill has exactly the remaining amount that was saved, and the valve stays shut until I resume it.
 12. A write that's cut off loses only that record, however many cuts there are.
 13. Every rule that holds for a new driver holds for a restored one, and no bytes make restoring panic.
+14. Changing my order never alters the water that's been counted into my can, or the kiosk's totals.
+15. A change that's refused changes nothing.
 
 ## Other rules
+- Once an order has been changed, "my order" in every rule is the latest one that wasn't refused.
+- A change that leaves the can full can't be undone, since a full can's order can't be changed. If it closes the valve, that closing teaches nothing.
+- A canceled fill's change is refused as `already_canceled`, even if its can then filled up as the valve closed.
+- A fill whose order was changed can still become a test fill.
+- If the doubtful allowance has changed, the new one decides whether a restored fill is paused for `air` or `power_cut`.
 - Whether a record is sound doesn't depend on the settings, or on the slot that it's found in.
 - A record isn't sound if it counts more than 2^62 pulses, fills, alarms or records. No kiosk gets that far, and a restored driver needs room to go on counting.
 - The coasting pulses that were due come back, even if the new `coasting_pulses` is fewer. So does the lead, even if the new `closing_micros` is shorter.
