@@ -1,4 +1,5 @@
 // Saving and restoring, as a kiosk sees them.
+import codec
 import fairmeasure {
   Config, Curve, Dispenser, NoSoundRecord, Receipt, Record, Time, Valve, record_size,
 }
@@ -196,4 +197,24 @@ test "a restored fill keeps its overfill, and the coasting pulses that were due"
 
   _ = tap.start(1_000, now + 3_000 * ms)
   expect tap.sale?.target == 1_100_000_000
+}
+
+// The driver wrote this before orders could be changed, 200 pulses into an order of 1,000 ml.
+const earlier_record = """
+  01000000000000000000000000000000000000000000000000000000000000000000000000000000
+  000000000000000080841e0000000000000000000000000080841e00000000000000000000000000
+  80841e0000000000000000000000000080841e0000000000000000000000000080841e0000000000
+  000000000000000080841e0000000000000000000000000080841e00000000000000000000000000
+  80841e0000000000c800000000000000c80000000000000000000000000000000000000000000000
+  0084d717000000000000000000000000000000000000000000000000000000000000000000000000
+  0000000000000000000000000000000000000000000000000000000000000000e803000000000000
+  804eb93b000000000084d717000000000000000000000000c8000000000000000000000000000000
+  80841e000000000000000000000000000000000000000000010000000000000001255dd55301
+  """
+
+test "a record that an earlier version of the driver saved still restores" {
+  bytes = codec.from_hex(earlier_record.replace("\n", "")) else panic("that isn't hex")
+  tap = Dispenser.restore(config, bytes, [])
+  expect tap.sale?.phase == :paused(:power_cut) and tap.sale?.remaining_ml() == 600
+  expect tap.sale?.target == 1_002_000_000 and tap.totals.pulses == 200
 }
