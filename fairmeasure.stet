@@ -39,13 +39,16 @@ pub type Slot = record.Slot
 pub const record_size = record.size
 
 pub type Valve = open | closed
-pub type Refusal = busy | not_paused
+pub type Refusal = busy | not_paused | no_fill | already_full | already_canceled
 
 Refusal is Shown {
   fn text(self) -> Text {
     match self {
       :busy => "the last fill's receipt hasn't been collected"
       :not_paused => "there's no paused fill to resume"
+      :no_fill => "there's no fill to change"
+      :already_full => "the order can't be changed, since the can is already full"
+      :already_canceled => "the order can't be changed, since the fill was canceled"
     }
   }
 }
@@ -240,6 +243,17 @@ pub fn Dispenser.start(edit self, ordered_ml: Order, now: Time) -> Valve fails R
 
   if @sale is not none { fail :busy }
   @sale = sale.start(units.plus(@totals.fills, 1), ordered_ml, now, @config)
+  @valve()
+}
+
+// Makes `ordered_ml` the fill's whole amount. If the can already has that and its overfill, it's
+// full: an open valve closes, and a paused fill finishes. Otherwise the fill carries on as it was.
+// It fails with `no_fill`, `already_canceled` or `already_full`.
+pub fn Dispenser.change_order(edit self, ordered_ml: Order, now: Time) -> Valve fails Refusal {
+  edit fill = @sale else fail :no_fill
+  if fill.interruption == :canceled { fail :already_canceled }
+  if fill.poured >= fill.target { fail :already_full }
+  fill.change_order(ordered_ml, now, @config)
   @valve()
 }
 

@@ -194,6 +194,25 @@ internal fn Sale.resume(edit self, now: Time) -> Bool {
   true
 }
 
+// Replaces the order, and works its overfill out afresh. The fill carries on as it was, unless that
+// leaves the can full, since the valve may not be open, or wait to open, for a full can.
+internal fn Sale.change_order(edit self, ordered_ml: Order, now: Time, config: Config) {
+  proved require not @is_over()
+
+  @ordered_ml = ordered_ml
+  @target = target_for(ordered_ml, config.overfill_per_mille)
+  if @poured < @target { return }
+
+  match @phase {
+    :pouring => {
+      @phase = :closing(none)
+      @switched_at = now
+    }
+    :paused(_) => @phase = :finished
+    :closing(_) | :finished => {}
+  }
+}
+
 // Does whatever has come due by now.
 internal fn Sale.advance(edit self, now: Time, config: Config) {
   match @phase {

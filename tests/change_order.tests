@@ -1,0 +1,194 @@
+// Changing the order during a fill, as a kiosk sees it.
+import fairmeasure { Config, Curve, Dispenser, Receipt, Refusal, Time, Valve }
+
+const ms = 1_000
+const config = Config { racing_period: 3 * ms, coasting_pulses: 48, closing_micros: 3_000 * ms }
+
+// Each pulse is 2 ml.
+fn pouring_a_liter(settings: Config = config) -> Dispenser {
+  var tap = Dispenser(settings, Curve.flat(2_000_000))
+  _ = tap.start(1_000, 0)
+  tap
+}
+
+// Sends pulses 10 ms apart, moving the clock on, and returns the answer to the last.
+fn pulses(edit tap: Dispenser, count: Int, edit now: Time) -> Valve {
+  for _ in 0..count {
+    now += 10 * ms
+    _ = tap.pulse(now)
+  }
+
+  tap.valve()
+}
+
+// Returns how many more pulses it takes to close the valve.
+fn pulses_to_close(edit tap: Dispenser, edit now: Time) -> Int {
+  before = tap.totals.pulses
+  while tap.valve() is :open { _ = pulses(edit tap, 1, edit now) }
+  tap.totals.pulses - before
+}
+
+fn wait_for_valve(edit tap: Dispenser, edit now: Time) -> Valve {
+  now += config.closing_micros
+  tap.tick(now)
+}
+
+fn wait_for_receipt(edit tap: Dispenser, edit now: Time) -> Receipt {
+  _ = wait_for_valve(edit tap, edit now)
+  tap.collect() else panic("the fill didn't finish")
+}
+
+// What was ordered, delivered and charged.
+fn amounts(receipt: Receipt) -> (Int, Int, Int) {
+  (receipt.ordered_ml, receipt.delivered_ml, receipt.charged_ml)
+}
+
+fn expect_refusal(edit tap: Dispenser, now: Time, refusal: Refusal) {
+  before = (tap.sale, tap.totals)
+  _ = tap.change_order(2_000, now) catch e {
+    expect e == refusal and (tap.sale, tap.totals) == before
+    return
+  }
+
+  panic("the change was accepted")
+}
+
+test "a larger order goes on pouring, and gives one receipt with no interruption" {
+  var tap = pouring_a_liter(), now: Time = 0
+  _ = pulses(edit tap, 200, edit now)
+  expect tap.change_order(1_500, now) == :open and tap.sale?.remaining_ml() == 1_100
+  expect 200 + pulses_to_close(edit tap, edit now) == 752
+
+  receipt = wait_for_receipt(edit tap, edit now)
+  expect receipt.number == 1 and amounts(receipt) == (1_500, 1_504, 1_500)
+  expect receipt.interruption is none and receipt.as_test_fill(1_500)?.pulses == 752
+  expect (tap.totals.fills, tap.totals.interrupted_fills) == (1, 0)
+}
+
+test "a smaller order closes the valve sooner" {
+  var tap = pouring_a_liter(), now: Time = 0
+  _ = pulses(edit tap, 100, edit now)
+  expect tap.change_order(500, now) == :open and tap.sale?.remaining_ml() == 300
+  expect 100 + pulses_to_close(edit tap, edit now) == 251
+  expect amounts(wait_for_receipt(edit tap, edit now)) == (500, 502, 500)
+}
+
+test "an order can be changed to the largest, and back" {
+  var tap = pouring_a_liter(), now: Time = 0
+  _ = pulses(edit tap, 100, edit now)
+  expect tap.change_order(4_294_967_295, now) == :open and tap.change_order(1_000, now) == :open
+  expect 100 + pulses_to_close(edit tap, edit now) == 501
+}
+
+test "a paused fill stays paused, and resumes with the rest of its new order" {
+  var tap = pouring_a_liter(), now: Time = 0
+  _ = pulses(edit tap, 200, edit now)
+  _ = tap.pause(now)
+  expect wait_for_valve(edit tap, edit now) == :closed and now == 5_000 * ms
+  expect tap.change_order(600, now) == :closed
+  expect tap.sale?.phase == :paused(:requested) and tap.sale?.remaining_ml() == 200
+
+  expect tap.resume(now) == :open and pulses_to_close(edit tap, edit now) == 101
+  receipt = wait_for_receipt(edit tap, edit now)
+  expect amounts(receipt) == (600, 602, 600) and receipt.interruption == :requested
+}
+
+test "a change is refused with no fill" {
+  var tap = Dispenser(config, Curve.flat(2_000_000))
+  expect_refusal(edit tap, 0, :no_fill)
+}
+
+test "a change is refused once the can is full" {
+  var tap = pouring_a_liter(), now: Time = 0
+  _ = pulses(edit tap, 501, edit now)
+  expect_refusal(edit tap, now, :already_full)
+  expect wait_for_valve(edit tap, edit now) == :closed and now == 8_010 * ms
+  expect_refusal(edit tap, now, :already_full)
+  expect tap.collect().map(amounts) == (1_000, 1_002, 1_000)
+}
+
+test "a change is refused once the fill is canceled, even if its can then fills up" {
+  (before, after, charged_ml) = each((100, 0, 200), (500, 5, 1_000))
+  var tap = pouring_a_liter(), now: Time = 0
+  _ = pulses(edit tap, before, edit now)
+  _ = tap.cancel(now)
+  _ = pulses(edit tap, after, edit now)
+  expect_refusal(edit tap, now, :already_canceled)
+
+  receipt = wait_for_receipt(edit tap, edit now)
+  expect (receipt.ordered_ml, receipt.charged_ml) == (1_000, charged_ml)
+  expect receipt.interruption == :canceled
+}
+
+test "a change doesn't renew the dry time" {
+  var tap = pouring_a_liter()
+  expect tap.change_order(2_000, 9_000 * ms) == :open and tap.tick(10_000 * ms) == :closed
+  expect tap.sale?.phase == :closing(:no_water) and tap.sale?.remaining_ml() == 2_000
+}
+
+test "a change doesn't renew the allowance" {
+  var tap = pouring_a_liter(Config { ..config, doubtful_allowance_ml: 10 }), now: Time = 11 * ms
+  _ = tap.pulse(10 * ms)
+  _ = tap.pulse(now)
+  _ = pulses(edit tap, 5, edit now)
+  expect tap.change_order(2_000, now) == :open
+  expect pulses(edit tap, 1, edit now) == :closed and tap.sale?.phase == :closing(:air)
+}
+
+test "a changed order is restored, and the next change takes the new overfill" {
+  var before = pouring_a_liter(), now: Time = 0
+  _ = pulses(edit before, 200, edit now)
+  _ = before.change_order(1_500, now)
+  var tap = Dispenser.restore(Config { ..config, overfill_per_mille: 100 }, before.save().bytes, [])
+  expect tap.sale?.phase == :paused(:power_cut) and tap.sale?.remaining_ml() == 1_100
+
+  now = 0
+  expect tap.change_order(2_000, now) == :closed
+  expect tap.sale?.phase == :paused(:power_cut) and tap.sale?.remaining_ml() == 1_600
+  expect tap.resume(now) == :open and pulses_to_close(edit tap, edit now) == 900
+  receipt = wait_for_receipt(edit tap, edit now)
+  expect receipt.number == 1 and amounts(receipt) == (2_000, 2_200, 2_000)
+}
+
+test "an order that the can already has, with its overfill, closes the valve at once" {
+  var tap = pouring_a_liter(), now: Time = 0
+  _ = tap.change_order(2_000, now)
+  _ = pulses(edit tap, 501, edit now)
+  expect tap.change_order(1_001, now) == :open and tap.sale?.remaining_ml() == 0
+
+  ordered_ml = each(1_000, 1)
+  expect tap.change_order(ordered_ml, now) == :closed
+  expect_refusal(edit tap, now, :already_full)
+
+  // The closing time runs from the change, and what passes in it belongs to the sale.
+  _ = pulses(edit tap, 299, edit now)
+  expect tap.collect() is none
+  _ = pulses(edit tap, 1, edit now)
+  receipt = tap.collect() else panic("the fill didn't finish")
+  expect amounts(receipt) == (ordered_ml, 1_600, ordered_ml) and receipt.interruption is none
+}
+
+test "a closing that a change began teaches nothing" {
+  var tap = pouring_a_liter(), now: Time = 0
+  _ = pulses(edit tap, 400, edit now)
+  _ = tap.change_order(500, now)
+  _ = pulses(edit tap, 20, edit now)
+  _ = wait_for_receipt(edit tap, edit now)
+  expect tap.lead_micros() == 0
+}
+
+test "a stopped fill whose can has its new order finishes once the valve has shut" {
+  var tap = pouring_a_liter(), now: Time = 0
+  _ = pulses(edit tap, 200, edit now)
+  _ = tap.pause(now)
+  has_shut = each(false, true)
+  now += if has_shut { 3_000 * ms } else { 2_999 * ms }
+  _ = tap.tick(now)
+
+  expect tap.change_order(300, now) == :closed
+  expect tap.resume(now) fails :not_paused
+  expect (tap.sale?.phase == :finished) == has_shut
+  if not has_shut { _ = tap.tick(now + 1 * ms) }
+  receipt = tap.collect() else panic("the fill didn't finish")
+  expect amounts(receipt) == (300, 400, 300) and receipt.interruption == :requested
+}
