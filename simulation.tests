@@ -315,3 +315,37 @@ test "a power cut in the middle of a can leaves it full, and not much more" {
     is some(Receipt { charged_ml: 20_000, interruption: some(:power_cut), .. })
   expect 20_000.0 <= kiosk.can_ml < 20_700.0
 }
+
+test "an order that's doubled as the valve closes early is topped up to its new measure" {
+  var kiosk = Kiosk(:water(15.0))
+  var driver = experienced(edit kiosk)
+  fills = driver.totals.fills
+  _ = driver.start(10_000, kiosk.now)
+  kiosk.can_ml = 0.0
+  while driver.valve() is :open { kiosk.run(edit driver, 1ms) }
+  closed_at = driver.sale?.switched_at else panic("the receipt wasn't collected")
+
+  kiosk.run(edit driver, each(0ms, 50ms, 99ms))
+  expect driver.change_order(20_000, kiosk.now) == :closed
+  while driver.sale?.phase == :closing(none) { kiosk.run(edit driver, 1ms) }
+  expect driver.valve() == :open and 3_000_000 <= kiosk.now - closed_at <= 3_100_000
+
+  expect kiosk.finish(edit driver) is some(Receipt { charged_ml: 20_000, interruption: none, .. })
+  expect 20_000.0 <= kiosk.can_ml < 20_100.0
+  expect driver.totals.fills == fills + 1
+}
+
+test "an order that's lowered to about what the can has gets no more than the valve's overrun" {
+  var kiosk = Kiosk(:water(15.0))
+  var driver = experienced(edit kiosk)
+  _ = driver.start(20_000, kiosk.now)
+  kiosk.can_ml = 0.0
+  while kiosk.can_ml < 10_000.0 { kiosk.run(edit driver, 1ms) }
+
+  ordered_ml = each(5_000, 10_000, 10_100, 10_280)
+  _ = driver.change_order(ordered_ml, kiosk.now)
+  expect kiosk.finish(edit driver)?.charged_ml == ordered_ml
+
+  // The overrun is 1.2 s at 250 ml a second.
+  expect F64(ordered_ml) <= kiosk.can_ml < 10_350.0
+}

@@ -1,6 +1,7 @@
 // Runs the largest order that there is through a built program, with the largest overfill, at the
 // very end of the clock's range. The meter is a bulk one, which gives a pulse for each liter.
-// A record is saved and restored after each pulse, and the receipt comes from a restored driver.
+// After each pulse, the order is lowered and raised again, and a record is saved and restored. The
+// receipt comes from a restored driver.
 import fairmeasure { Config, Curve, Dispenser }
 
 const largest_order = 0xffff_ffff
@@ -20,6 +21,11 @@ fn main() {
   while valve is :open {
     now += period
     valve = driver.pulse(now)
+    if valve is :open {
+      _ = driver.change_order(largest_order - 1, now)
+      valve = driver.change_order(largest_order, now)
+    }
+
     restored = Dispenser.restore(config, driver.save().bytes, [])
     if restored.sale?.remaining() != driver.sale?.remaining() { panic("a record lost water") }
   }

@@ -46,6 +46,7 @@ type Step =
   | sputter(Gap, Count)
   | wait(Gap)
   | start(SmallOrder)
+  | change_order(SmallOrder)
   | pause
   | resume
   | cancel
@@ -214,9 +215,29 @@ fn Model.step(edit self, edit driver: Dispenser, step: Step) {
       @is_canceled = true
       @see(driver.cancel(@clock()), driver)
     }
+    :change_order(ml) => @change_order(edit driver, ml)
     :resume => @resume(edit driver)
     :collect => @collect(edit driver)
   }
+}
+
+fn Model.change_order(edit self, edit driver: Dispenser, ml: SmallOrder) {
+  (sale, totals) = (driver.sale, driver.totals)
+  valve = driver.change_order(ml, @clock()) catch _ {
+    expect not @is_owed() and (driver.sale, driver.totals) == (sale, totals)
+    return
+  }
+
+  expect @is_owed() and driver.totals == totals
+  @order = ml
+  expect valve == if @is_owed() { @valve } else { Valve.closed }
+  expect driver.sale?.phase == match sale?.phase {
+    some(:pouring) if not @is_owed() => some(Phase.closing(none))
+    some(:paused(_)) if not @is_owed() => some(Phase.finished)
+    else => sale?.phase
+  }
+
+  @see(valve, driver)
 }
 
 fn Model.resume(edit self, edit driver: Dispenser) {
