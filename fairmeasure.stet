@@ -250,6 +250,15 @@ pub fn Dispenser.start(edit self, ordered_ml: Order, now: Time) -> Valve fails R
 // full: an open valve closes, and a paused fill finishes. Otherwise the fill carries on as it was.
 // It fails with `no_fill`, `already_canceled` or `already_full`.
 pub fn Dispenser.change_order(edit self, ordered_ml: Order, now: Time) -> Valve fails Refusal {
+  claim succeeds == ((old @sale) is some(fill) and is_owed_water(fill))
+  claim if fails { identical(self, old self) } else { result == @valve() }
+  claim if succeeds { has_new_order(old @sale, @sale, ordered_ml, now, @config) }
+
+  // It costs the customer no water, and never opens the valve onto a can that may have gone.
+  claim @sale?.poured == (old @sale)?.poured and identical(@totals, old @totals)
+  claim @valve() is :closed or (old self).valve() is :open
+  claim identical(@shutoff, old @shutoff)
+
   edit fill = @sale else fail :no_fill
   if fill.interruption == :canceled { fail :already_canceled }
   if fill.poured >= fill.target { fail :already_full }
@@ -464,4 +473,23 @@ spec fn has_stopped(before: Sale?, after: Sale?, reason: Interruption, now: Time
   later.interruption == reason
     and later.phase == (if earlier.phase is :paused(_) { once_shut } else { :closing(reason) })
     and later.switched_at == if earlier.phase is :pouring { now } else { earlier.switched_at }
+}
+
+// What a change of order does. Only a can that it leaves full changes the fill's phase.
+spec fn has_new_order(before: Sale?, after: Sale?, ml: Order, now: Time, config: Config) -> Bool {
+  earlier = before else return false
+  later = after else return false
+  is_full = later.poured >= later.target
+  closes = is_full and earlier.phase is :pouring
+  due: Phase = match earlier.phase {
+    _ if closes => :closing(none)
+    :paused(_) if is_full => :finished
+    else => earlier.phase
+  }
+
+  later.ordered_ml == ml
+    and later.target == ml * 1_000 * (1_000 + config.overfill_per_mille)
+    and later.phase == due
+    and later.switched_at == (if closes { now } else { earlier.switched_at })
+    and later.keeps_the_rest_of(earlier)
 }

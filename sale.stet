@@ -351,6 +351,15 @@ fn Sale.settle_after_cut(edit self, reason: Interruption?, config: Config) {
 internal spec fn Sale.dry_spell_start(self) -> Int { @dry_since }
 internal spec fn Sale.dry_spell_has_air(self) -> Bool { @is_in_air }
 
+// Whether the two differ in no more than their orders, targets, phases and times of switching.
+internal spec fn Sale.keeps_the_rest_of(self, earlier: Sale) -> Bool {
+  (@number, @poured, @interruption) == (earlier.number, earlier.poured, earlier.interruption)
+    and (@dry_since, @is_in_air) == (earlier.dry_since, earlier.is_in_air)
+    and (@water_pulses, @air_pulses) == (earlier.water_pulses, earlier.air_pulses)
+    and (@doubtful, @flow_micros) == (earlier.doubtful, earlier.flow_micros)
+    and @has_missed_pulses == earlier.has_missed_pulses
+}
+
 // Whether this is the saved fill with all its counts, stopped as a power cut has to leave it.
 internal spec fn Sale.is_restored_from(self, saved: Sale, config: Config) -> Bool {
   due: Phase = match saved.phase {
