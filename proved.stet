@@ -5,7 +5,13 @@ import ./fairmeasure {
 }
 
 // Anything that can happen during a fill, at any time and in any order.
-pub type Event = pulse(Time) | tick(Time) | pause(Time) | resume(Time) | cancel(Time)
+pub type Event =
+  | pulse(Time)
+  | tick(Time)
+  | pause(Time)
+  | resume(Time)
+  | cancel(Time)
+  | change_order(Order, Time)
 
 fn apply(edit driver: Dispenser, event: Event) {
   match event {
@@ -14,16 +20,30 @@ fn apply(edit driver: Dispenser, event: Event) {
     :pause(at) => _ = driver.pause(at)
     :resume(at) => _ = driver.resume(at) catch _ { return }
     :cancel(at) => _ = driver.cancel(at)
+    :change_order(ml, at) => _ = driver.change_order(ml, at) catch _ { return }
   }
 }
 
-// The customer pays for no more than they ordered, and no more than was booked to sales while they
-// were served. Unless they cancel, they get all of it.
-pub fn serve(edit driver: Dispenser, ordered_ml: Order, now: Time, events: [Event]) -> Receipt? {
+// As `apply`, but it keeps the customer's own note of their latest order that wasn't refused.
+fn apply_and_note(edit driver: Dispenser, event: Event, edit ordered_ml: Order) {
+  :change_order(ml, at) = event else return apply(edit driver, event)
+  _ = driver.change_order(ml, at) catch _ { return }
+  ordered_ml = ml
+}
+
+// The customer pays for no more than they last ordered, and no more than was booked to sales while
+// they were served. Unless they cancel, they get all of it.
+pub fn serve(
+  edit driver: Dispenser,
+  edit ordered_ml: Order,
+  now: Time,
+  events: [Event],
+) -> Receipt? {
   spec before = old driver.totals.delivered
 
   claim if result is some(receipt) {
-    receipt.charged_ml <= ordered_ml
+    receipt.ordered_ml == ordered_ml
+      and receipt.charged_ml <= ordered_ml
       and receipt.charged_ml * 1_000_000 <= driver.totals.delivered - before
   }
 
@@ -38,35 +58,39 @@ pub fn serve(edit driver: Dispenser, ordered_ml: Order, now: Time, events: [Even
       and fill.poured == driver.totals.delivered - before
       and (fill.interruption != :canceled or events[..index].any(past => past is :cancel(_)))
 
-    apply(edit driver, event)
+    apply_and_note(edit driver, event, edit ordered_ml)
   }
 
   driver.collect()
 }
 
 // The same goes for the rest of a fill that's under way, such as one that was restored.
-pub fn serve_the_rest(edit driver: Dispenser, events: [Event]) -> Receipt? {
+pub fn serve_the_rest(edit driver: Dispenser, edit ordered_ml: Order, events: [Event]) -> Receipt? {
+  require driver.sale?.ordered_ml == ordered_ml
+
   spec before = old driver.totals.delivered
 
   claim if result is some(receipt) {
     (old driver.sale) is some(fill)
       and receipt.number == fill.number
-      and receipt.charged_ml <= fill.ordered_ml
+      and receipt.charged_ml <= ordered_ml
       and receipt.charged_ml * 1_000_000 <= fill.poured + driver.totals.delivered - before
-      and (driver.totals.delivered - before >= fill.remaining()
+      and (driver.totals.delivered - before >= max(ordered_ml * 1_000_000 - fill.poured, 0)
         or fill.interruption == :canceled
         or events.any(event => event is :cancel(_)))
   }
 
   begun = driver.sale else return none
   for index, event in events {
-    invariant fairmeasure.has_gained(begun, driver.sale, driver.totals.delivered - before)
+    invariant driver.sale is some(fill)
+      and fill.ordered_ml == ordered_ml
+      and fill.poured == begun.poured + driver.totals.delivered - before
     invariant driver.sale?.number == begun.number and driver.totals.delivered >= before
     invariant driver.sale?.interruption != :canceled
       or begun.interruption == :canceled
       or events[..index].any(past => past is :cancel(_))
 
-    apply(edit driver, event)
+    apply_and_note(edit driver, event, edit ordered_ml)
   }
 
   driver.collect()
@@ -235,7 +259,7 @@ spec fn Watch.after_switch(self, valve: Valve, event: Event) -> Watch {
 
 spec fn Event.time(self) -> Int {
   match self {
-    :pulse(at) | :tick(at) | :pause(at) | :resume(at) | :cancel(at) => at
+    :pulse(at) | :tick(at) | :pause(at) | :resume(at) | :cancel(at) | :change_order(_, at) => at
   }
 }
 
@@ -299,7 +323,7 @@ pub fn stop_exactly_when_due(
     spec before = driver
     apply(edit driver, event)
     spec watch = if event is :pulse(at) { watch.after_pulse(before, driver, at) } else { watch }
-    spec is_button = event is :pause(_) | :resume(_) | :cancel(_)
+    spec is_button = event is :pause(_) | :resume(_) | :cancel(_) | :change_order(_, _)
     spec is_right = is_right
       and (is_button or watch.allows(before.sale, driver.sale, event.time(), driver.config))
 
