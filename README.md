@@ -44,6 +44,7 @@ This prints `20042 ml delivered, 20000 ml charged`. The extra is the overfill, 2
 | `pulse(at)` | In the meter's interrupt |
 | `tick(now)` | About ten times a second, always |
 | `start(ml, now)` | A customer has paid |
+| `change_order(ml, now)` | The customer wants more or less, as shown below |
 | `pause(now)`, `resume(now)`, `cancel(now)` | A button is pressed. A fill also pauses itself after 10 seconds with no water, or when the main sputters |
 | `collect()` | To take a finished fill's receipt, and free the tap |
 | `save()`, `Dispenser.restore(config, first, second)` | To carry on after a power cut, as shown below |
@@ -66,12 +67,21 @@ Smaller slips get through, as do hand-written fills that are all wrong alike.
 
     stet build demo/main.stet -o tmp/demo && tmp/demo
 
+## Changing the order
+`driver.change_order(ml, now)` makes `ml` the fill's whole amount, and answers with what the valve should be told. So after `start(10_000, now)`, `change_order(20_000, later)` gives 20 liters in all, on one receipt. The new order has the same range as for `start`, may be larger or smaller, and may be changed again. Prices and refunds are the kiosk's business.
+- What remains, and the receipt's order and charge, follow the new order. The overfill is worked out afresh, by the present setting.
+- A fill that's pouring goes on pouring, and one that's paused stays paused for its reason. One that's closing goes on closing, and is topped up as usual if it's then short.
+- The fill keeps its number and its counts. A change isn't an interruption, and renews neither `dry_micros` nor the doubtful allowance.
+- It fails with `no_fill`, `already_full` or `already_canceled`, and then changes nothing. So take more money only once it has been accepted.
+
+**If the can already has the new order and its overfill, it's full.** An open valve closes at once, a paused fill finishes, and the order can't be changed again. The charge still follows the new order, so **water beyond it is free**. To prevent that, compare the new order with `sale.delivered_ml()` first.
+
 ## Power cuts
 **The valve must close by itself without power.** A restored driver takes it to be shut already.
 
 `driver.save()` gives a record: its `bytes`, its `number`, counting from 1, and its `slot`, which is `first` for odd numbers and `second` for even ones. There are always `record_size` bytes, which is 358, and they mean the same on every processor. The kiosk stores them, by this routine:
 1. **Write every record to its slot,** and finish that write before the next. If one fails, write the same record again. Writing one slot mustn't disturb the other, so on flash give each its own sector. Mask the interrupt for `save`, but not for the write.
-2. **Save after each `start`, and before opening the valve.**
+2. **Save after each `start`, and before opening the valve. Save after each `change_order` too,** or a cut brings the old order back. If the change closes the valve, close it first.
 3. **Save about once a second during a fill.**
 4. **Save before and after `collect`.** Settle the receipt between the two, or a cut could lose it.
 5. **Ignore a receipt whose `number` is already settled.** Fills are numbered from 1. A restored one keeps its number, and later ones go on from there.
@@ -143,7 +153,7 @@ Air that's too slow to race, as when it blows through a valve that has barely op
 If it never races, nothing makes up for it, and a valve that closes again at once can pass about 200 ml each time. That happens on a quick pause or cancel, and when little is left to pour. **So on a main full of air, an order of 100 ml can finish with an empty cup, and a can that's resumed near its end can finish about 100 ml short.** Both are charged in full. There's no smallest order or top-up. The kiosk chooses what sizes to sell.
 
 ## What's proved
-These hold for any pulses, times and button presses, in a new driver or a restored one, whose books go on from its record's. "Water" and "air" here are what the driver took each pulse for, which the sections above show can be wrong.
+These hold for any pulses, times, button presses and changes of order, in a new driver or a restored one, whose books go on from its record's. A customer's order is the latest that wasn't refused. "Water" and "air" here are what the driver took each pulse for, which the sections above show can be wrong.
 - A pulse that's classified as air adds nothing to the can or the charge. It's air exactly if it came sooner than `racing_period` after the last, or is one of the `coasting_pulses` after such a pulse.
 - A customer is never charged for more than they ordered, or for more than the water booked to their sale.
 - Every pulse is booked to exactly one of a sale, air or leakage, and no other call changes those accounts. The total charged is the sum of the receipts, and never more than the total delivered.
@@ -155,6 +165,8 @@ These hold for any pulses, times and button presses, in a new driver or a restor
 - `pause` changes nothing in a fill that's already closing or paused for `air`, `no_water`, `power_cut` or an earlier pause. Until `resume`, only `cancel` changes that fill's reason.
 - After `cancel`, nothing opens the valve for that fill again, and a tick after the closing time makes its receipt ready.
 - Pausing and resuming don't change what remains. Once the valve has shut for a pause, no pulse changes it either, and the fill can always be resumed.
+- `change_order` is refused exactly if there's no fill, or it's full or canceled, and then it changes nothing. It never alters the water counted into the can, the totals or what was learned of the valve, and never opens the valve.
+- An accepted change gives the fill its new order, with the present overfill. It keeps its number, counts, interruption, dry time and doubtful water. It keeps its phase too, unless the can is then full, when a pouring fill starts to close and a paused one finishes.
 - A fill that isn't canceled doesn't finish until its whole order has been counted.
 - The driver never says to open the valve without a sale, for a canceled one, or for a can that has its order and overfill.
 - The valve is never open once more than the allowance of doubtful water has passed since the fill was started or last resumed. A doubtful pulse is booked as air, and adds nothing to the can's count or the charge.
@@ -177,6 +189,7 @@ The proofs stop at the driver's answers. Calling `tick`, keeping calls from over
 ## What's only tested
 - That the counted water matches the real water. Whole fills are run on the simulated kiosk, whose 20-liter cans come out full and typically under 100 ml over. Nothing has run on real hardware.
 - How `calibrate` turns test fills into a curve's points, which fills its errors name, and the counts of pulses and the time that a receipt gives for a test fill.
+- Which of its three refusals `change_order` gives, and that a record saved before there was such a call still restores.
 - The prediction, how it's learned, and that a fill with flowing water reaches its end.
 - That a record's bytes are laid out as record.stet says, and that a receipt remembers that its fill was restored from before the valve had shut.
 - How much real water a sputtering main or a power cut adds, and how much air passes for water.
