@@ -36,7 +36,7 @@
 - A canceled fill is charged for its counted water. Prices and refunds are the kiosk's business.
 - Water that passes in `closing_micros` after the valve is told to close belongs to the sale. Water after that is leakage, even during a pause, and isn't charged for.
 - Charges are rounded down to whole milliliters.
-- A can is full when it has its order and the overfill. One that's paused between the two stays paused with 0 ml remaining, until it's resumed or canceled.
+- A can is full when it has its order and the overfill. One that's paused between the two stays paused with 0 ml remaining, until it's resumed or canceled, or a change of order leaves it full.
 - A fill that paused itself waits for `resume`, even if the water comes back, since the can may have gone.
 - Pausing or canceling while the valve makes its last closing prevents a top-up.
 - So does passing the allowance, and the fill then pauses for air once the valve has shut. If the can is full by then, it finishes with no new interruption. A pause or a cancel that comes before the valve has shut is the reason instead, even if the allowance was passed first.
