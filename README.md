@@ -74,7 +74,7 @@ Smaller slips get through, as do hand-written fills that are all wrong alike.
 - The fill keeps its number and its counts. A change isn't an interruption, and renews neither `dry_micros` nor the doubtful allowance.
 - It fails with `no_fill`, `already_full` or `already_canceled`, and then changes nothing. So take more money only once it has been accepted.
 
-**If the can already has the new order and its overfill, it's full.** An open valve closes at once, a paused fill finishes, and the order can't be changed again. The charge still follows the new order, so **water beyond it is free**. To prevent that, compare the new order with `sale.delivered_ml()` first.
+**If the can already has the new order and its overfill, it's full.** An open valve closes at once, a paused fill finishes, and the order can't be changed again. The charge still follows the new order, so **water beyond it is free**. To limit that, compare the new order with `sale.delivered_ml()` first. That leaves out what will pass while an open valve closes, which on the simulated kiosk is about 300 ml at 15 liters a minute.
 
 ## Power cuts
 **The valve must close by itself without power.** A restored driver takes it to be shut already.
@@ -153,37 +153,54 @@ Air that's too slow to race, as when it blows through a valve that has barely op
 If it never races, nothing makes up for it, and a valve that closes again at once can pass about 200 ml each time. That happens on a quick pause or cancel, and when little is left to pour. **So on a main full of air, an order of 100 ml can finish with an empty cup, and a can that's resumed near its end can finish about 100 ml short.** Both are charged in full. There's no smallest order or top-up. The kiosk chooses what sizes to sell.
 
 ## What's proved
-These hold for any pulses, times, button presses and changes of order, in a new driver or a restored one, whose books go on from its record's. A customer's order is the latest that wasn't refused. "Water" and "air" here are what the driver took each pulse for, which the sections above show can be wrong.
+These hold for any pulses, times, button presses and changes of order, in a new driver or a restored one. A customer's order is the latest that wasn't refused, and a can is full once that order and its overfill have been counted. "Water" and "air" here are what the driver took each pulse for, which the sections above show can be wrong.
+
+**Across a power cut, they cover only what was saved.** A restored driver goes on from its record. So a `cancel` or a change of order that wasn't saved is undone, and a receipt may come twice.
+
+### Charges and books
 - A pulse that's classified as air adds nothing to the can or the charge. It's air exactly if it came sooner than `racing_period` after the last, or is one of the `coasting_pulses` after such a pulse.
 - A customer is never charged for more than they ordered, or for more than the water booked to their sale.
 - Every pulse is booked to exactly one of a sale, air or leakage, and no other call changes those accounts. The total charged is the sum of the receipts, and never more than the total delivered.
+- `fills` counts the receipts collected, and `interrupted_fills` counts those whose fill was ever paused or canceled before its can was full.
+- A fill and its receipt have the number that follows the count of receipts collected.
+
+### The curve
 - A sale's or a leak's pulse is booked at what your curve gives for the time since the last pulse. That time counts as a minute if it's longer, or if the pulse is the first. Only `set_curve` changes the curve, and only between sales.
 - A curve passes through its points, stays within two nanoliters of the straight lines between them, and is level beyond its ends.
 - `as_test_fill` gives a test fill exactly if the receipt shows no interruption, no air and no pulses missed in a power cut, and the weight is from a quarter of its `delivered_ml` to four times it.
 - `calibrate` refuses a list exactly if it's empty, has a fill that no curve can hold, or has one whose volume per pulse is more than four times another's. The error is `inconsistent` exactly if that last is its only fault.
-- After `pause`, or once a fill has paused itself, the valve stays shut until `resume`, even if a top-up was due. A tick after the closing time finds the fill paused, or finished if its can is full or it was canceled.
-- `pause` changes nothing in a fill that's already closing or paused for `air`, `no_water`, `power_cut` or an earlier pause. Until `resume`, only `cancel` changes that fill's reason.
-- After `cancel`, nothing opens the valve for that fill again, and a tick after the closing time makes its receipt ready.
-- Pausing and resuming don't change what remains. Once the valve has shut for a pause, no pulse changes it either, and the fill can always be resumed.
-- `change_order` is refused exactly if there's no fill, or it's full or canceled, and then it changes nothing. It never alters the water counted into the can, the totals or what was learned of the valve, and never opens the valve.
-- An accepted change gives the fill its new order, with the present overfill. It keeps its number, counts, interruption, dry time and doubtful water. It keeps its phase too, unless the can is then full, when a pouring fill starts to close and a paused one finishes.
+
+### The valve
 - A fill that isn't canceled doesn't finish until its whole order has been counted.
 - The driver never says to open the valve without a sale, for a canceled one, or for a can that has its order and overfill.
 - The valve is never open once more than the allowance of doubtful water has passed since the fill was started or last resumed. A doubtful pulse is booked as air, and adds nothing to the can's count or the charge.
 - The valve closes on the first tick or pulse of air that finds it has been open for `dry_micros` with no water. The reason is `air` if any came in that time, and otherwise `no_water`.
 - A fill pauses itself only for such a dry spell or for passing the allowance, whose reason is `air`. Exactly the allowance doesn't stop it. A can that's short after an early closing, and that nothing has stopped, is topped up.
-- If the meter falls silent and `tick` is called every 100 ms, the fill pauses or finishes within `dry_micros`, twice `closing_micros` and 0.3 seconds. This one assumes that no earlier call gave a time in the future.
+- If the meter falls silent, and the only calls are a `tick` every 100 ms, the fill pauses or finishes within `dry_micros`, twice `closing_micros` and 0.3 seconds. This one assumes that no earlier call gave a time in the future.
+
+### Buttons and changes of order
+- After `pause`, or once a fill has paused itself, the valve stays shut until `resume`, even if a top-up was due. A tick after the closing time finds the fill paused, or finished if its can is full or it was canceled.
+- `pause` changes nothing in a fill that `air`, `no_water`, `power_cut` or an earlier pause has already stopped, even if its valve is still closing. Until `resume`, only `cancel` changes that fill's reason.
+- After `cancel`, nothing opens the valve for that fill again, and a tick after the closing time makes its receipt ready.
+- Pausing and resuming don't change what remains. Once the valve has shut for a pause, no pulse changes it either. A paused fill can always be resumed, until it's canceled or a change of order leaves its can full.
+- `change_order` is refused exactly if there's no fill, or it's full or canceled, and then it changes nothing. It never alters the water counted into the can, the totals or what was learned of the valve, and never opens the valve itself, though a top-up may follow.
+- An accepted change gives the fill its new order, with the present overfill. It keeps its number, counts, interruption, dry time and doubtful water. It keeps its phase too, unless the can is then full, when a pouring fill starts to close and a paused one finishes.
+
+### Leaks
 - The leak alarm is on exactly while the leakage and the suspect pulses since a can last got water are worth more than `leak_alarm_ml`, and `leaks` counts the times that it came on.
 - A suspect pulse is booked as air, and adds nothing to leakage, a can, a charge or a fill's doubtful water. It adds its worth to the suspect total, which nothing else changes.
-- `fills` counts the receipts collected, and `interrupted_fills` counts those whose fill was ever paused or canceled before its can was full.
-- A fill and its receipt have the number that follows the count of receipts collected.
+
+### Records
 - `save` changes nothing but the next record's number. Its record is sound under any settings, and brings back all that "Power cuts" lists, so long as the driver has counted no more than 2^62 pulses, fills, alarms or records.
 - A restored fill has exactly the remaining amount that was saved. Whatever the slots hold, a restored driver's valve is closed, and its fill is paused or finished.
 - `restore` uses the sound record with the higher number, or the first on a tie, and fails only if neither is sound. A record with the wrong length or any one byte changed isn't sound.
-- However many writes are cut off, `restore` gives the driver as it was at the last one that finished. This assumes that the slots began as all zeros or all 255s, and that a write replaces a slot's bytes from first to last. Other damage, as from flash that's erased first, gets through no more often than with a CRC-32, which isn't proved.
+- However many writes are cut off, `restore` gives the driver as it was at the last one that finished. This assumes that the slots began as all zeros or all 255s, that each record is written to its slot before the next is made, and that a write replaces a slot's bytes from first to last. Other damage, as from flash that's erased first, gets through no more often than with a CRC-32, which isn't proved.
+
+### Panics and memory
 - `save` and `restore` always end and never allocate. No bytes make `restore` panic, and `save` can only if the record's number overflows.
 - `pulse` and `tick` always end, never allocate, and can't panic unless a running total overflows, which takes nine billion liters.
 
+### Where the proofs stop
 The proofs stop at the driver's answers. Calling `tick`, keeping calls from overlapping, storing the records and moving the valve are up to you. The ranges of times, orders and settings are checked at run time, and one that's out of range panics. The laws about whole fills, days and cuts are in proved.stet, and those about the curve and a single record are in proofs/.
 
 ## What's only tested
@@ -192,7 +209,7 @@ The proofs stop at the driver's answers. Calling `tick`, keeping calls from over
 - Which of its three refusals `change_order` gives, and that a record saved before there was such a call still restores.
 - The prediction, how it's learned, and that a fill with flowing water reaches its end.
 - That a record's bytes are laid out as record.stet says, and that a receipt remembers that its fill was restored from before the valve had shut.
-- How much real water a sputtering main or a power cut adds, and how much air passes for water.
+- How much real water a sputtering main or a power cut adds, and how much air passes for water. On a weak main, a fine froth passes for more than "When air passes for water" says, and leaves the can short. REVIEWS.md has the cases.
 - That the interrupt uses only integers. test/integers_only.sh builds `pulse` and `tick` for x86-64, and fails if they or anything that they call, short of a panic's handler, use a floating-point register. It needs `ar`, `nm` and `objdump`, and doesn't look at other processors' code.
 
 bench/main.stet times the interrupt at about 9 ns a pulse on one x86-64 machine, over a year's 1.6 billion pulses.
