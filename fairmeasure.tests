@@ -368,6 +368,34 @@ test "a pause in an early closing is the fill's reason, since air hasn't stopped
   expect tap.wait_for_valve(edit now) == :closed and tap.sale?.phase == :paused(:requested)
 }
 
+// Its curve runs straight from a period of 10 ms to one of 110.
+fn sloped_kiosk(fast_ml: Int = 2, slow_ml: Int = 3, config: Config = long_coast) -> Dispenser {
+  Dispenser(config, calibrate([
+    TestFill { pulses: 1, micros: 10 * ms, measured_ml: fast_ml },
+    TestFill { pulses: 1, micros: 110 * ms, measured_ml: slow_ml },
+  ]))
+}
+
+// Sends a pulse at each time, and returns the nanoliters that each was sold or leaked as.
+fn Dispenser.worths(edit self, times: [Time]) -> List<Int> {
+  times.map(at => {
+    before = @totals.delivered + @totals.leaked
+    _ = @pulse(at)
+    @totals.delivered + @totals.leaked - before
+  })
+}
+
+test "water whose period more than doubles is worth no more than at the previous pace" {
+  var tap = sloped_kiosk()
+  is_sold = each(true, false)
+  if is_sold { _ = tap.start(1_000, 0) }
+  expect tap.worths([10_000, 20_000, 40_000, 80_001, 1_080_001, 2_080_001])
+    == [3_000_000, 2_000_000, 2_100_000, 2_100_000, 2_300_010, 3_000_000]
+
+  expect tap.sale?.poured == if is_sold { some(14_500_010) } else { none }
+  expect tap.totals.leaked == if is_sold { 0 } else { 14_500_010 }
+}
+
 type Forgery =
   | number_zero
   | last_number

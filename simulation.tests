@@ -272,8 +272,8 @@ test "a sputtering main raises the alarm if the valve is stuck open, and not if 
 }
 
 // A driver that has been calibrated, and has then served eight cans.
-fn experienced(edit kiosk: Kiosk) -> Dispenser {
-  var driver = calibrated(edit kiosk)
+fn experienced(edit kiosk: Kiosk, rates: [F64] = five_rates) -> Dispenser {
+  var driver = calibrated(edit kiosk, rates)
   for _ in 0..8 { expect kiosk.fill(edit driver, 20_000) is not none }
   driver
 }
@@ -348,4 +348,28 @@ test "an order that's lowered to about what the can has gets no more than the va
 
   // The overrun is 1.2 s at 250 ml a second.
   expect F64(ordered_ml) <= kiosk.can_ml < 10_350.0
+}
+
+const down_to_a_trickle: List<F64> = [0.3, 4.0, 10.0, 22.0, 38.0]
+
+// Sells 20 liters from a main that gives water and nothing by turns. Returns what's in the can.
+fn Kiosk.surge(edit self, edit driver: Dispenser, flow: F64, water_ms: Int, gap_ms: Int) -> F64 {
+  _ = driver.start(20_000, @now)
+  @can_ml = 0.0
+  while driver.sale?.phase is some(:pouring | :closing(_)) {
+    @supply = :water(flow)
+    @run(edit driver, Duration.from_ms(water_ms))
+    @supply = :water(0.0)
+    @run(edit driver, Duration.from_ms(gap_ms))
+  }
+
+  expect driver.collect()?.charged_ml == 20_000
+  @can_ml
+}
+
+test "a main that comes in surges doesn't leave the can short" {
+  (flow, water_ms, gap_ms) = each((2.0, 200, 800), (2.0, 1_000, 1_000), (4.0, 100, 100))
+  var kiosk = Kiosk(:water(15.0))
+  var driver = experienced(edit kiosk, down_to_a_trickle)
+  expect 20_000.0 <= kiosk.surge(edit driver, flow, water_ms, gap_ms) < 20_100.0
 }
