@@ -1,7 +1,7 @@
 // Laws about fills, days and power cuts. This file is only for proofs, and users can't import it.
 import ./fairmeasure {
-  Config, Curve, Dispenser, Order, Phase, Receipt, Record, Sale, Time, Totals, Valve, is_held,
-  is_owed_water, record_size,
+  Config, Curve, Dispenser, Order, Period, Phase, Receipt, Record, Sale, Time, Totals, Valve,
+  is_held, is_owed_water, record_size,
 }
 
 // Anything that can happen during a fill, at any time and in any order.
@@ -433,6 +433,36 @@ pub fn report_leaks(config: Config, origin: Origin, calls: [Call]) -> ProofOnly<
   }
 
   proof_only(driver.totals.is_leaking == (lost > tolerance) and driver.totals.leaks == alarms)
+}
+
+// A gap of over twice the previous pulse's period never makes water, sold or leaked, count for more
+// than at that pulse's pace. The periods here come from the calls, and not from the meter.
+pub fn discount_gaps(config: Config, origin: Origin, calls: [Call]) -> ProofOnly<Bool> {
+  claim result
+
+  var driver = power_on(config, origin) else return proof_only(true)
+  spec var last_at: Time? = none
+  spec var pace: Period = 60_000_000
+  spec var is_fair = true
+  for call in calls {
+    invariant is_fair
+
+    spec before = driver.totals.delivered + driver.totals.leaked
+    _ = make(edit driver, call)
+    :event(:pulse(at)) = call else continue
+    spec period: Period = if last_at is some(last) {
+      (at - last).clamp(0, 60_000_000)
+    } else {
+      pace
+    }
+
+    spec worth = driver.totals.delivered + driver.totals.leaked - before
+    spec is_fair = is_fair and (period <= 2 * pace or worth <= driver.curve.pulse_volume(pace))
+    spec last_at = at
+    spec pace = period
+  }
+
+  proof_only(is_fair)
 }
 
 // `fills` is the number of receipts, and `interrupted_fills` is the number of those whose fill was

@@ -6,6 +6,7 @@ import fairmeasure {
 }
 
 const ms = 1_000
+const minute = 60_000 * ms
 
 // The nanoliters in a pulse, which rise and then fall with its period. They aren't a whole number
 // of milliliters, so that rounding shows, and the slopes are whole, so that the curve is exact.
@@ -53,7 +54,7 @@ type Step =
   | collect
 
 type Account = sale(Int) | air | leakage
-type Booking { account: Account, nl: Int, is_suspect: Bool }
+type Booking { account: Account, period: Int, nl: Int, is_suspect: Bool }
 
 type Model {
   now: Int = 0,
@@ -82,7 +83,7 @@ fn Model.book_pulse(edit self) {
   recent = @times.last_items(Int(config.coasting_pulses) + 2)
   has_raced = any i in 1..recent.size { recent[i] - recent[i - 1] < config.racing_period }
   is_closing = @closed_at is some(at) and @now < at + config.closing_micros
-  period = if recent.size > 1 { @now - recent[recent.size - 2] } else { 60_000 * ms }
+  period = if recent.size > 1 { min(@now - recent[recent.size - 2], minute) } else { minute }
   races = period < config.racing_period
   is_under_tap = @valve is :open or is_closing
   if has_raced and not races and is_under_tap { @doubtful_nl += pulse_nl(period) }
@@ -94,9 +95,16 @@ fn Model.book_pulse(edit self) {
     :leakage
   }
 
+  var nl = pulse_nl(period)
+  is_first_since_power_on = recent.size == 1 or recent[recent.size - 2] < @powered_at
+  if account is not :air and not is_first_since_power_on {
+    previous = @bookings[@bookings.size - 1].period
+    if period > 2 * previous { nl = min(nl, pulse_nl(previous)) }
+  }
+
   is_suspect = account is :air and not races and not is_under_tap
   was_leaking = @is_leaking()
-  @bookings.push(Booking { account, nl: pulse_nl(period), is_suspect })
+  @bookings.push(Booking { account, period, nl, is_suspect })
   if @is_leaking() and not was_leaking { @alarms += 1 }
 }
 
@@ -288,7 +296,7 @@ fn Model.see_restored(edit self, driver: Dispenser) {
   }
 
   (@valve, @closed_at, @is_held) = (:closed, @now, true)
-  @now += 60_000 * ms
+  @now += minute
   @powered_at = @now
   @see_time_pass(:closed, driver)
 }
