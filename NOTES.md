@@ -20,6 +20,7 @@
 13. Every rule that holds for a new driver holds for a restored one, and no bytes make restoring panic.
 14. Changing my order never alters the water that's been counted into my can, or the kiosk's totals.
 15. A change that's refused changes nothing.
+16. A sudden gap in the flow never makes a pulse of water count for more than at the previous pulse's pace. A gap is sudden if it more than doubles the period.
 
 ## Other rules
 - Once an order has been changed, "my order" in every rule is the latest one that wasn't refused.

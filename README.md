@@ -53,7 +53,7 @@ This prints `20042 ml delivered, 20000 ml charged`. The extra is the overfill, 2
 Times are microseconds on a clock that doesn't wrap, so widen a 32-bit timer first. Calls mustn't overlap, so mask the meter's interrupt around the others.
 
 **To calibrate,** begin with `Curve.flat(nanoliters_per_pulse)` from the meter's data sheet. Fill a whole can at each of five or more steady rates, weigh it, and keep `receipt.as_test_fill(measured_ml)`. Then call `driver.set_curve(calibrate(fills))`, and save the driver, whose record has the curve. The driver only notices a gross mistake, so:
-- Spread the rates from the slowest flow that the kiosk sees to the fastest. A flow that's slower than any test fill goes on, since a trickle may be all that there is that day. The curve is level beyond its ends, so that flow overfills. Calibrated down to 1.5 liters a minute, the simulated kiosk pours 21 liters for an order of 20 at 1 liter a minute, and 31 at 0.3.
+- Spread the rates from the slowest flow that the kiosk sees to the fastest. A flow that's slower than any test fill goes on, since a trickle may be all that there is that day. The curve is level beyond its ends, so that flow overfills. Calibrated down to 1.5 liters a minute, the simulated kiosk pours 21 liters for an order of 20 at 1 liter a minute, and 31 at 0.3. But calibrating down to a trickle has a cost too, as "When the main surges" shows.
 - Don't stop at two, as the short example above does. On the simulated kiosk, that leaves a can up to about 100 ml short at the rates between them.
 - Weigh to within half the overfill, which is 20 ml in a 20-liter can, and check that the valve doesn't drip into the can first.
 
@@ -129,6 +129,19 @@ This prints `fill 1 is paused(power_cut), with 600 ml to go`.
 - The settings may be new, and apply at once, except that a saved fill keeps its overfill. If a lower limit turns the leak alarm on, that counts as its coming on.
 - A fill that was full or canceled comes back finished. One that was closing or paused for a reason is paused for that reason, and otherwise one that's past its doubtful allowance is paused for `air`. Any other is paused for `power_cut`, and counts as interrupted. Water is leakage until a `start` or a `resume`.
 
+## When the main surges
+A slow pulse holds more water than a fast one, and the first pulse after a stop in the flow looks slow. So a pulse of water whose period is more than twice the previous pulse's is worth the lesser of what the curve gives for those two periods.
+
+**Surges of only a pulse or two still pass for a trickle, and calibrating down to a trickle makes that worse.** So do stops that are too brief to double a period. The can is then short, but it's charged in full, and its receipt shows nothing wrong. This is about what an order of 20 liters gets on the simulated kiosk:
+
+| The main, in liters a minute | Pulses in a surge | Calibrated down to 1.5 | Down to 0.3 |
+|-|-|-|-|
+| 2 for 200 ms, then none for 800 ms | about 3 | a full can | a full can |
+| 2 for 100 ms, then none for 800 ms | 1 or 2 | 19,860 ml | 16,300 ml |
+| 2 for 50 ms, then none for 800 ms | 1 at most | 19,620 ml | 12,800 ml |
+| 8 for 10 ms, then none for 800 ms | 1 at most | 18,780 ml | 12,250 ml |
+| 2 for 200 ms, then none for 50 ms | about 3 | 19,890 ml | 19,730 ml |
+
 ## When the main sputters
 Timing can't always tell water from air. A pulse is *doubtful* if it's booked as air, didn't itself race, and would have belonged to the sale had it been water. It's worth what the curve gives for its period, and is never charged for.
 
@@ -165,7 +178,9 @@ These hold for any pulses, times, button presses and changes of order, in a new 
 - A fill and its receipt have the number that follows the count of receipts collected.
 
 ### The curve
-- A sale's or a leak's pulse is booked at what your curve gives for the time since the last pulse. That time counts as a minute if it's longer, or if the pulse is the first. Only `set_curve` changes the curve, and only between sales.
+- A sale's or a leak's pulse is booked at what your curve gives for its period, which is the time since the previous pulse of any kind. If that's more than twice the previous pulse's period, it's booked at the lesser of what the curve gives for the two. So such a gap never makes it count for more than at the previous pace.
+- A period counts as a minute if it's longer, or if the pulse is a new or restored driver's first, and as 0 if its time is out of order.
+- Only `set_curve` changes the curve, and only between sales.
 - A curve passes through its points, stays within two nanoliters of the straight lines between them, and is level beyond its ends.
 - `as_test_fill` gives a test fill exactly if the receipt shows no interruption, no air and no pulses missed in a power cut, and the weight is from a quarter of its `delivered_ml` to four times it.
 - `calibrate` refuses a list exactly if it's empty, has a fill that no curve can hold, or has one whose volume per pulse is more than four times another's. The error is `inconsistent` exactly if that last is its only fault.

@@ -92,6 +92,7 @@ pub fn Dispenser.new(config: Config, curve: Curve) -> Dispenser {
   claim result.sale is none and result.totals.pulses == 0 and result.totals.charged_ml == 0
   claim identical(result.config, config) and identical(result.curve, curve)
   claim result.meter.last_pulse_at is none and result.meter.coasting == 0
+  claim result.meter.last_period == units.max_period
 
   Dispenser { config, curve, totals: totals.empty(), meter: Meter(), shutoff: Shutoff() }
 }
@@ -127,7 +128,7 @@ pub fn Dispenser.pulse(edit self, at: Time) -> Valve {
   spec is_air = races or old @meter.coasting > 0
   spec is_sale = not is_air and (old @sale) is some(fill) and fill.is_receiving(at, old @config)
   spec is_leak = not is_air and not is_sale
-  spec worth = (old self).pulse_worth(at)
+  spec worth = (old self).water_worth(at)
   spec doubt = (old self).doubtful_worth(at)
   spec suspect = (old self).suspect_worth(at)
 
@@ -143,7 +144,7 @@ pub fn Dispenser.pulse(edit self, at: Time) -> Valve {
   claim @totals.leak_pulses == before.leak_pulses + Int(is_leak)
 
   // A race starts the coasting again, and any other pulse uses one up.
-  claim @meter.last_pulse_at == at
+  claim @meter.last_pulse_at == at and @meter.last_period == (old self).period_at(at)
   claim @meter.coasting
     == if races { @config.coasting_pulses } else { max(old @meter.coasting - 1, 0) }
 
@@ -154,7 +155,7 @@ pub fn Dispenser.pulse(edit self, at: Time) -> Valve {
   claim if not is_sale { is_same_fill(old @sale, @sale) }
   claim @totals.charged_ml == before.charged_ml and result == @valve()
 
-  // Either is booked at what the curve gives for its period.
+  // Either is booked at its worth as water.
   claim @totals.delivered == before.delivered + if is_sale { worth } else { 0 }
   claim @totals.leaked == before.leaked + if is_leak { worth } else { 0 }
 
@@ -176,6 +177,7 @@ pub fn Dispenser.pulse(edit self, at: Time) -> Valve {
       and @sale?.doubtful == (old @sale)?.doubtful
   }
 
+  previous_period = @meter.last_period
   reading = @meter.read(at, @config)
   match reading {
     :racing | :coasting(_) => {
@@ -190,7 +192,7 @@ pub fn Dispenser.pulse(edit self, at: Time) -> Valve {
       @shutoff.drop_trial()
     }
     :water(period) => {
-      volume = @curve.pulse_volume(period)
+      volume = water_volume(@curve, period, previous_period)
       if edit @sale is some(fill) and fill.is_receiving(at, @config) {
         @totals.add_pulse(:sale(volume), @config)
         pour(edit fill, edit @shutoff, period, volume, at)
@@ -201,6 +203,17 @@ pub fn Dispenser.pulse(edit self, at: Time) -> Valve {
   }
 
   @tick(at)
+}
+
+// A period that more than doubles is likelier to span a stop in the flow than a trickle, whose
+// pulses hold more water. So the customer gets the benefit of the doubt.
+fn water_volume(curve: Curve, period: Period, previous_period: Period) -> PulseVolume {
+  volume = curve.pulse_volume(period)
+  if period > 2 * previous_period {
+    min(volume, curve.pulse_volume(previous_period))
+  } else {
+    volume
+  }
 }
 
 // Adds a pulse to the can, and closes the valve if the water that's on its way will do the rest.
@@ -421,12 +434,23 @@ fn from_contents(saved: Contents, config: Config) -> Dispenser? {
 
 // The claims here and in proved.stet are written in these terms, which are never compiled.
 
-// What the curve gives for a pulse at this time. Its period runs from the last pulse of any kind,
-// and the first pulse has the longest.
-pub spec fn Dispenser.pulse_worth(self, at: Time) -> Int {
-  last = @meter.last_pulse_at else return @curve.pulse_volume(units.max_period)
-  @curve.pulse_volume((at - last).clamp(0, units.max_period))
+// A pulse's period runs from the last pulse of any kind, and the first pulse has the longest.
+spec fn Dispenser.period_at(self, at: Time) -> Period {
+  last = @meter.last_pulse_at else return units.max_period
+  (at - last).clamp(0, units.max_period)
 }
+
+// What the curve gives for a pulse at this time.
+pub spec fn Dispenser.pulse_worth(self, at: Time) -> Int { @curve.pulse_volume(@period_at(at)) }
+
+// What a pulse at this time would be worth if it's water.
+pub spec fn Dispenser.water_worth(self, at: Time) -> Int {
+  if @period_at(at) <= 2 * @meter.last_period { return @pulse_worth(at) }
+  min(@pulse_worth(at), @curve.pulse_volume(@meter.last_period))
+}
+
+// This lets proved.stet compare the private meter with what really happened.
+internal spec fn Dispenser.meter_state(self) -> Meter { @meter }
 
 // What a pulse at this time would be worth if it's doubtful, or else 0. It's doubtful if it's air,
 // doesn't itself race, and would have belonged to the sale had it been water.

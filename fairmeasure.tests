@@ -396,6 +396,30 @@ test "water whose period more than doubles is worth no more than at the previous
   expect tap.totals.leaked == if is_sold { 0 } else { 14_500_010 }
 }
 
+test "on a curve that falls, water after a gap is worth what its own period gives" {
+  var tap = sloped_kiosk(fast_ml: 3, slow_ml: 2)
+  expect tap.worths([0, 10 * ms, 120 * ms]) == [2_000_000, 3_000_000, 2_000_000]
+}
+
+test "the previous pace may be that of a racing pulse, or of one that's out of order" {
+  var tap = sloped_kiosk(config: Config { ..long_coast, coasting_pulses: 0 })
+  expect tap.worths([500 * ms, each(501 * ms, 0), 900 * ms]) == [3_000_000, 0, 2_000_000]
+}
+
+test "a doubtful or suspect pulse keeps its worth after a gap, and sets the pace" {
+  var tap = sloped_kiosk(config: Config { ..long_coast, coasting_pulses: 1 })
+  if each(true, false) { _ = tap.start(1_000, 0) }
+  expect tap.worths([0, 1 * ms, 61 * ms, 900 * ms]) == [3_000_000, 0, 0, 2_500_000]
+  expect (tap.sale?.doubtful else tap.totals.suspect) == 2_500_000
+}
+
+test "a restored driver's first pulse has a period of a minute, and follows no gap" {
+  var tap = sloped_kiosk()
+  _ = tap.worths([0, 10 * ms])
+  tap = Dispenser.restore(long_coast, tap.save().bytes, [])
+  expect tap.worths([0, 110 * ms]) == [3_000_000, 3_000_000]
+}
+
 type Forgery =
   | number_zero
   | last_number

@@ -8,7 +8,13 @@ import ./units { Period, Time, max_period }
 // Racing and coasting are both air, though a coasting pulse is slow enough to have been water.
 pub type Reading = racing | coasting(Period) | water(Period)
 
-pub type Meter { pub readonly last_pulse_at: Time? = none, pub readonly coasting: u16 = 0 }
+pub type Meter {
+  pub readonly last_pulse_at: Time? = none,
+
+  // Of the last pulse of any kind. It starts as the longest, so a first pulse never follows a gap.
+  pub readonly last_period: Period = max_period,
+  pub readonly coasting: u16 = 0,
+}
 
 pub fn Meter.new(coasting: u16 = 0) -> Meter { Meter { coasting } }
 
@@ -20,16 +26,16 @@ pub fn Meter.read(edit self, at: Time, config: Config) -> Reading {
   claim @coasting == if races { config.coasting_pulses } else { max(old @coasting - 1, 0) }
   claim @last_pulse_at == at
 
-  // A time that's out of order makes this negative, so it counts as air and isn't charged for.
-  gap = if @last_pulse_at is some(last) { at - last } else { max_period }
+  // A time that's out of order makes this 0, so it counts as air and isn't charged for.
+  period = if @last_pulse_at is some(last) { (at - last).clamp(0, max_period) } else { max_period }
   @last_pulse_at = at
+  @last_period = period
 
-  if gap < config.racing_period {
+  if period < config.racing_period {
     @coasting = config.coasting_pulses
     return :racing
   }
 
-  period = min(gap, max_period)
   if @coasting > 0 {
     @coasting -= 1
     return :coasting(period)

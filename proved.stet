@@ -435,6 +435,8 @@ pub fn report_leaks(config: Config, origin: Origin, calls: [Call]) -> ProofOnly<
   proof_only(driver.totals.is_leaking == (lost > tolerance) and driver.totals.leaks == alarms)
 }
 
+const minute = 60_000_000
+
 // A gap of over twice the previous pulse's period never makes water, sold or leaked, count for more
 // than at that pulse's pace. The periods here come from the calls, and not from the meter.
 pub fn discount_gaps(config: Config, origin: Origin, calls: [Call]) -> ProofOnly<Bool> {
@@ -442,20 +444,18 @@ pub fn discount_gaps(config: Config, origin: Origin, calls: [Call]) -> ProofOnly
 
   var driver = power_on(config, origin) else return proof_only(true)
   spec var last_at: Time? = none
-  spec var pace: Period = 60_000_000
+  spec var pace: Period = minute
   spec var is_fair = true
   for call in calls {
     invariant is_fair
+    invariant driver.meter_state().last_pulse_at == last_at
+    invariant driver.meter_state().last_period == pace
 
     spec before = driver.totals.delivered + driver.totals.leaked
     _ = make(edit driver, call)
     :event(:pulse(at)) = call else continue
-    spec period: Period = if last_at is some(last) {
-      (at - last).clamp(0, 60_000_000)
-    } else {
-      pace
-    }
-
+    spec gap = if last_at is some(last) { at - last } else { minute }
+    spec period: Period = gap.clamp(0, minute)
     spec worth = driver.totals.delivered + driver.totals.leaked - before
     spec is_fair = is_fair and (period <= 2 * pace or worth <= driver.curve.pulse_volume(pace))
     spec last_at = at

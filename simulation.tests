@@ -370,6 +370,20 @@ fn Kiosk.surge(edit self, edit driver: Dispenser, flow: F64, water_ms: Int, gap_
 test "a main that comes in surges doesn't leave the can short" {
   (flow, water_ms, gap_ms) = each((2.0, 200, 800), (2.0, 1_000, 1_000), (4.0, 100, 100))
   var kiosk = Kiosk(:water(15.0))
-  var driver = experienced(edit kiosk, down_to_a_trickle)
+  var driver = experienced(edit kiosk, each(down_to_a_trickle, five_rates))
   expect 20_000.0 <= kiosk.surge(edit driver, flow, water_ms, gap_ms) < 20_100.0
+}
+
+test "surges that are very brief or close together leave the can as short as README.md says" {
+  (flow, water_ms, gap_ms, usual_ml, trickle_ml) = each(
+    (2.0, 100, 800, 19_860.0, 16_300.0),
+    (2.0, 50, 800, 19_620.0, 12_800.0),
+    (8.0, 10, 800, 18_780.0, 12_250.0),
+    (2.0, 200, 50, 19_890.0, 19_730.0),
+  )
+
+  (rates, can_ml) = each((five_rates, usual_ml), (down_to_a_trickle, trickle_ml))
+  var kiosk = Kiosk(:water(15.0))
+  var driver = experienced(edit kiosk, rates)
+  expect (kiosk.surge(edit driver, flow, water_ms, gap_ms) - can_ml).abs() < 10.0
 }

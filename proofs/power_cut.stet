@@ -30,4 +30,5 @@ internal spec fn Dispenser.is_restored_from(self, saved: Dispenser, config: Conf
     and @shutoff.is_restored_from(saved.shutoff)
     and @meter.coasting == saved.meter.coasting
     and @meter.last_pulse_at is none
+    and @meter.last_period == units.max_period
 }
