@@ -420,6 +420,34 @@ test "a restored driver's first pulse has a period of a minute, and follows no g
   expect tap.worths([0, 110 * ms]) == [3_000_000, 3_000_000]
 }
 
+// A fill of 1,000 ml that has had 100 pulses, been paused, and had 100 more as the valve closes.
+fn closing_for_a_pause(has_raced: Bool) -> Dispenser {
+  var tap = Dispenser(long_coast, Curve.flat(2_000_000)), now: Time = 0
+  _ = tap.start(1_000, now)
+  _ = tap.pulses(100, 10 * ms, edit now)
+  now += 1 * ms
+  if has_raced { _ = tap.pulse(now) }
+  _ = tap.pause(now)
+  _ = tap.pulses(100, 10 * ms, edit now)
+  tap
+}
+
+test "coasting isn't used up while the valve closes, but is once the fill resumes" {
+  expect closing_for_a_pause(has_raced: false).sale?.remaining_ml() == 600
+
+  var tap = closing_for_a_pause(has_raced: true)
+  expect tap.sale?.remaining_ml() == 800
+  expect tap.totals.air_pulses == 101 and tap.sale?.doubtful == 200_000_000
+
+  var now: Time = each(4_001 * ms, 2_500 * ms)
+  _ = tap.tick(now)
+  _ = tap.resume(now)
+  _ = tap.pulses(48, 10 * ms, edit now)
+  expect tap.totals.air_pulses == 149 and tap.sale?.remaining_ml() == 800
+  _ = tap.pulses(1, 10 * ms, edit now)
+  expect tap.sale?.remaining_ml() == 798
+}
+
 type Forgery =
   | number_zero
   | last_number

@@ -210,6 +210,10 @@ fn sputtering(flow: F64, water_ms: Int, air_ms: Int, elapsed_ms: Int) -> Supply 
 fn Kiosk.sputter(edit self, edit driver: Dispenser, flow: F64, water_ms: Int, air_ms: Int) {
   _ = driver.start(20_000, @now)
   @can_ml = 0.0
+  @run_sputtering(edit driver, flow, water_ms, air_ms)
+}
+
+fn Kiosk.run_sputtering(edit self, edit driver: Dispenser, flow: F64, water_ms: Int, air_ms: Int) {
   var elapsed_ms = 0
   while driver.sale?.phase is some(:pouring | :closing(_)) {
     @supply = sputtering(flow, water_ms, air_ms, elapsed_ms)
@@ -386,4 +390,49 @@ test "surges that are very brief or close together leave the can as short as REA
   var kiosk = Kiosk(:water(15.0))
   var driver = experienced(edit kiosk, rates)
   expect (kiosk.surge(edit driver, flow, water_ms, gap_ms) - can_ml).abs() < 10.0
+}
+
+// Orders 20 liters, and so many times gives 10 seconds of water and then air until the fill has
+// paused. It's resumed as the water comes back. Returns what's in the can at the end.
+fn Kiosk.fill_through_air(edit self, edit driver: Dispenser, pauses: Int) -> F64 {
+  _ = driver.start(20_000, @now)
+  @can_ml = 0.0
+  for _ in 0..pauses {
+    @run(edit driver, 10s)
+    @supply = :air
+    expect @finish(edit driver) is none and driver.sale?.phase == :paused(:air)
+    @supply = :water(15.0)
+    _ = driver.resume(@now)
+  }
+
+  expect @finish(edit driver)?.charged_ml == 20_000
+  @can_ml
+}
+
+test "with a worn valve, pauses for air don't leave the can short" {
+  var kiosk = Kiosk(:water(15.0))
+  var driver = experienced(edit kiosk)
+  kiosk.valve_leak = each(0.1, 0.05, 0.02)
+  expect 20_000.0 <= kiosk.fill_through_air(edit driver, pauses: each(5, 1)) < 20_700.0
+}
+
+// Orders 20 liters from a froth, and resumes the fill so many times. The water clears at the last.
+// Returns what's in the can at the end.
+fn Kiosk.fill_through_froth(edit self, edit driver: Dispenser, flow: F64, pauses: Int) -> F64 {
+  _ = driver.start(20_000, @now)
+  @can_ml = 0.0
+  for _ in 0..pauses {
+    @run_sputtering(edit driver, flow, water_ms: 6, air_ms: 1)
+    _ = driver.resume(@now)
+  }
+
+  @supply = :water(15.0)
+  expect @finish(edit driver)?.charged_ml == 20_000
+  @can_ml
+}
+
+test "pauses for froth on a weak main don't leave the can short" {
+  var kiosk = Kiosk(:water(15.0))
+  var driver = experienced(edit kiosk)
+  expect 20_000.0 <= kiosk.fill_through_froth(edit driver, 1.5, pauses: each(5, 1)) < 20_500.0
 }
