@@ -228,6 +228,24 @@ pub fn stay_held(edit driver: Dispenser, events: [Event]) -> Bool {
   true
 }
 
+// Once a closing valve has coasting pulses due, nothing more in that closing is counted into the
+// can, whatever closed it. This holds even if more are due than the settings give, as after a cut.
+pub fn coast_until_shut(edit driver: Dispenser, events: [Event]) {
+  require driver.sale?.phase is some(:closing(_))
+  proved require driver.meter_state().coasting > 0
+
+  claim driver.sale?.poured == (old driver.sale)?.poured
+
+  for event in events {
+    invariant driver.sale?.poured == (old driver.sale)?.poured
+    invariant driver.sale?.phase is some(:closing(_))
+    invariant driver.meter_state().coasting >= (old driver).meter_state().coasting
+
+    apply(edit driver, event)
+    if driver.sale?.phase is not some(:closing(_)) { return }
+  }
+}
+
 // What someone could note of a fill by watching its valve and how its pulses are booked. Nothing
 // here is read from the sale's own timers or its tally of doubt, so a slip in those would show.
 spec data Watch {

@@ -54,7 +54,7 @@ type Step =
   | collect
 
 type Account = sale(Int) | air | leakage
-type Booking { account: Account, period: Int, nl: Int, is_suspect: Bool }
+type Booking { account: Account, period: Int, nl: Int, is_suspect: Bool, is_closing: Bool }
 
 type Model {
   now: Int = 0,
@@ -78,16 +78,22 @@ type Model {
 // The time that the driver is told.
 fn Model.clock(self) -> Int { @now - @powered_at }
 
+// Whether too few pulses have followed the last race, leaving out those that came in a closing.
+fn Model.is_coasting(self) -> Bool {
+  race =
+    @bookings.find_last_where(booking => booking.period < config.racing_period) else return false
+  @bookings[race + 1..].count(booking => not booking.is_closing) < config.coasting_pulses
+}
+
 fn Model.book_pulse(edit self) {
+  period = if @times.last() is some(last) { min(@now - last, minute) } else { minute }
+  has_previous = @times.last() is some(last) and last >= @powered_at
   @times.push(@now)
-  recent = @times.last_items(Int(config.coasting_pulses) + 2)
-  has_raced = any i in 1..recent.size { recent[i] - recent[i - 1] < config.racing_period }
-  is_closing = @closed_at is some(at) and @now < at + config.closing_micros
-  period = if recent.size > 1 { min(@now - recent[recent.size - 2], minute) } else { minute }
+  is_closing = @valve is :closed and @closed_at is some(at) and @now < at + config.closing_micros
   races = period < config.racing_period
   is_under_tap = @valve is :open or is_closing
-  if has_raced and not races and is_under_tap { @doubtful_nl += pulse_nl(period) }
-  account: Account = if has_raced {
+  if @is_coasting() and not races and is_under_tap { @doubtful_nl += pulse_nl(period) }
+  account: Account = if races or @is_coasting() {
     :air
   } else if is_under_tap {
     :sale(@customer)
@@ -96,15 +102,14 @@ fn Model.book_pulse(edit self) {
   }
 
   var nl = pulse_nl(period)
-  is_first_since_power_on = recent.size == 1 or recent[recent.size - 2] < @powered_at
-  if account is not :air and not is_first_since_power_on {
+  if account is not :air and has_previous {
     previous = @bookings[@bookings.size - 1].period
     if period > 2 * previous { nl = min(nl, pulse_nl(previous)) }
   }
 
   is_suspect = account is :air and not races and not is_under_tap
   was_leaking = @is_leaking()
-  @bookings.push(Booking { account, period, nl, is_suspect })
+  @bookings.push(Booking { account, period, nl, is_suspect, is_closing })
   if @is_leaking() and not was_leaking { @alarms += 1 }
 }
 
