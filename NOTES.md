@@ -21,6 +21,7 @@
 14. Changing my order never alters the water that's been counted into my can, or the kiosk's totals.
 15. A change that's refused changes nothing.
 16. A sudden gap in the flow never makes a pulse of water count for more than at the previous pulse's pace. A gap is sudden if it more than doubles the period.
+17. Once my closing valve has coasting pulses due, nothing more in that closing is charged to me.
 
 ## Other rules
 - Once an order has been changed, "my order" in every rule is the latest one that wasn't refused.
@@ -30,7 +31,7 @@
 - If the doubtful allowance has changed, the new one decides whether a restored fill is paused for `air` or `power_cut`.
 - Whether a record is sound doesn't depend on the settings, or on the slot that it's found in.
 - A record isn't sound if it counts more than 2^62 pulses, fills, alarms or records. No kiosk gets that far, and a restored driver needs room to go on counting.
-- The coasting pulses that were due come back, even if the new `coasting_pulses` is fewer. So does the lead, even if the new `closing_micros` is shorter.
+- The coasting pulses that were due come back, even if the new `coasting_pulses` is fewer, and a race lowers them to the new number only outside a closing time. The lead comes back too, even if the new `closing_micros` is shorter.
 - A restored fill's `switched_at` is 0, since the old clock's times mean nothing.
 - A fill that was restored from before its valve had shut can't become a test fill, even if it's saved and restored again.
 - A pause has no time limit.

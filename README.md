@@ -147,6 +147,8 @@ Timing can't always tell water from air. A pulse is *doubtful* if it's booked as
 
 Once a fill's doubtful pulses are worth more than `doubtful_allowance_ml`, which is 1,000 by default, the valve closes on that pulse and the fill pauses for `air`. Starting or resuming renews the allowance. Water and top-ups don't.
 
+A closing valve slows air until it looks like water, so coasting isn't used up during a fill's closing time, whatever closed the valve. While coasting pulses are due, every pulse in that time is air, and is doubtful unless it races. They're used up again once the closing time is over or the fill resumes.
+
 **So a can may exceed its count by the allowance, the pulse that passes it, and what comes through while the valve closes. Each resume allows that again,** so have someone look at the can first, and don't resume automatically. On the simulated kiosk, with at least 100 ms of water between bursts of air, the excess is under 1,500 ml at 15 liters a minute, and under 2,000 ml at 40.
 
 That limit leaves out water that passes while the rotor races, as in a fine froth. Froth gets no limit beyond `dry_micros`, the 10 seconds with no water. Those begin again whenever water is counted, so froth can still add many liters.
@@ -171,7 +173,8 @@ These hold for any pulses, times, button presses and changes of order, in a new 
 **Across a power cut, they cover only what was saved.** A restored driver goes on from its record. So a `cancel` or a change of order that wasn't saved is undone, and a receipt may come twice.
 
 ### Charges and books
-- A pulse that's classified as air adds nothing to the can or the charge. It's air exactly if it came sooner than `racing_period` after the last, or is one of the `coasting_pulses` after such a pulse.
+- A pulse that's classified as air adds nothing to the can or the charge. It's air exactly if it came sooner than `racing_period` after the last, or while coasting pulses were due. A race makes `coasting_pulses` of them due, and any other pulse uses one up, except that no pulse in a fill's closing time leaves fewer due.
+- Once a closing valve has coasting pulses due, nothing more in that closing is counted into the can or charged.
 - A customer is never charged for more than they ordered, or for more than the water booked to their sale.
 - Every pulse is booked to exactly one of a sale, air or leakage, and no other call changes those accounts. The total charged is the sum of the receipts, and never more than the total delivered.
 - `fills` counts the receipts collected, and `interrupted_fills` counts those whose fill was ever paused or canceled before its can was full.

@@ -6,9 +6,10 @@ pub data Config {
   // little shorter than the period of water at the highest mains pressure.
   racing_period: Period,
 
-  // This many pulses after a race are air too. Air passes for water while the rotor speeds up and
-  // slows down, most of all through a moving valve, so make this enough to cover both. Any that
-  // were really water are a gift to the customer.
+  // This many pulses after a race are air too, not counting any that come while a fill's valve
+  // closes. Air passes for water while the rotor speeds up and slows down, most of all through an
+  // opening valve, so make this enough to cover both. Any that were really water are a gift to the
+  // customer.
   coasting_pulses: u16,
 
   // The longest that water keeps flowing once the valve is told to close. Pulses in that time

@@ -128,6 +128,12 @@ pub fn Dispenser.pulse(edit self, at: Time) -> Valve {
   spec is_air = races or old @meter.coasting > 0
   spec is_sale = not is_air and (old @sale) is some(fill) and fill.is_receiving(at, old @config)
   spec is_leak = not is_air and not is_sale
+  spec due = old @meter.coasting
+  spec usually_due = if races { old @config.coasting_pulses } else { max(due - 1, 0) }
+  spec is_in_closing_time = (old @sale) is some(fill)
+    and fill.phase is :closing(_)
+    and at < fill.switched_at + old @config.closing_micros
+
   spec worth = (old self).water_worth(at)
   spec doubt = (old self).doubtful_worth(at)
   spec suspect = (old self).suspect_worth(at)
@@ -143,10 +149,10 @@ pub fn Dispenser.pulse(edit self, at: Time) -> Valve {
   claim @totals.sale_pulses == before.sale_pulses + Int(is_sale)
   claim @totals.leak_pulses == before.leak_pulses + Int(is_leak)
 
-  // A race starts the coasting again, and any other pulse uses one up.
+  // A race starts the coasting again, and any other pulse uses one up. But none leaves fewer due
+  // during a fill's closing time.
   claim @meter.last_pulse_at == at and @meter.last_period == (old self).period_at(at)
-  claim @meter.coasting
-    == if races { @config.coasting_pulses } else { max(old @meter.coasting - 1, 0) }
+  claim @meter.coasting == if is_in_closing_time { max(usually_due, due) } else { usually_due }
 
   // Only a sale's pulse adds to the can, and only leakage adds to what leaked.
   claim (@totals.delivered > before.delivered) == is_sale
@@ -178,7 +184,8 @@ pub fn Dispenser.pulse(edit self, at: Time) -> Valve {
   }
 
   previous_period = @meter.last_period
-  reading = @meter.read(at, @config)
+  is_closing = @sale is some(fill) and fill.is_closing(at, @config)
+  reading = @meter.read(at, @config, is_closing)
   match reading {
     :racing | :coasting(_) => {
       @totals.add_pulse(:air, @config)

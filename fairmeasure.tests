@@ -234,12 +234,12 @@ test "passing the allowance while the valve closes prevents a top-up" {
   expect tap.resume(now) == :open and tap.sale?.remaining_ml() == 30
 }
 
-test "a can that fills up in the closing that passed the allowance isn't interrupted" {
+test "no more water is counted in the closing that passed the allowance" {
   var now: Time = 0
   var tap = closing_early_past_allowance(edit now)
   _ = tap.pulses(16, 10 * ms, edit now)
   _ = tap.wait_for_valve(edit now)
-  expect tap.collect() is some(Receipt { delivered_ml: 1_002, interruption: none, .. })
+  expect tap.sale?.phase == :paused(:air) and tap.sale?.remaining_ml() == 30
 }
 
 test "a fill that's already stopping keeps its reason when it passes the allowance" {
@@ -446,6 +446,27 @@ test "coasting isn't used up while the valve closes, but is once the fill resume
   expect tap.totals.air_pulses == 149 and tap.sale?.remaining_ml() == 800
   _ = tap.pulses(1, 10 * ms, edit now)
   expect tap.sale?.remaining_ml() == 798
+}
+
+test "coasting is used up from the moment that the closing time is over" {
+  var tap = closing_for_a_pause(has_raced: true), now: Time = 3_981 * ms
+  _ = tap.pulses(1 + 48, 10 * ms, edit now)
+  expect tap.sale?.doubtful == 202_000_000
+  expect (tap.totals.suspect_ml(), tap.totals.leaked_ml()) == (96, 0)
+  _ = tap.pulses(1, 10 * ms, edit now)
+  expect (tap.totals.suspect_ml(), tap.totals.leaked_ml()) == (96, 2)
+}
+
+test "a race in a closing leaves no fewer due, even if a restored driver's settings give none" {
+  record = closing_for_a_pause(has_raced: true).save()
+  var tap = Dispenser.restore(Config { ..long_coast, coasting_pulses: 0 }, record.bytes, [])
+  var now: Time = 0
+  _ = tap.resume(now)
+  _ = tap.cancel(now)
+  _ = tap.pulses(1, 10 * ms, edit now)
+  _ = tap.race_then(100, edit now)
+  _ = tap.wait_for_valve(edit now)
+  expect tap.collect()?.charged_ml == 200 and tap.meter.coasting == 48
 }
 
 type Forgery =

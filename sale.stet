@@ -126,11 +126,12 @@ internal fn Sale.is_receiving(self, at: Time, config: Config) -> Bool {
   claim result
     == (@phase is :pouring or (@phase is :closing(_) and at < @switched_at + config.closing_micros))
 
-  match @phase {
-    :pouring => true
-    :closing(_) => at - @switched_at < config.closing_micros
-    :paused(_) | :finished => false
-  }
+  @phase is :pouring or @is_closing(at, config)
+}
+
+// Whether the valve has been told to close, and hasn't yet had its time.
+internal fn Sale.is_closing(self, at: Time, config: Config) -> Bool {
+  @phase is :closing(_) and at - @switched_at < config.closing_micros
 }
 
 // Adds a pulse to the can. The valve closes at the target, or if `is_enough` predicts that it will
@@ -161,7 +162,7 @@ internal fn Sale.add_air(edit self) {
 }
 
 // Notes that a pulse of air may really have been this much water. A valve that's already closing is
-// left to `settle`, since the can may yet fill up, and then it wasn't interrupted.
+// left to `settle`, since a can that's full by then wasn't interrupted.
 internal fn Sale.add_doubt(edit self, volume: PulseVolume, at: Time, config: Config) {
   @doubtful = plus(@doubtful, volume)
   if @phase is :pouring and @is_past_allowance(config) { @interrupt(:air, at) }
