@@ -163,9 +163,24 @@ Water that passes the shut valve is leakage. A pulse is *suspect* if it's booked
 Racing pulses aren't suspect, so water that leaks while the rotor races doesn't count toward the alarm. **A fine froth can hide a stuck valve.** With 1 ms of air in every 6, the simulated kiosk loses 12.5 liters in a minute with the alarm off.
 
 ## When air passes for water
-Air that's too slow to race, as when it blows through a valve that has barely opened, is counted and charged as water. If the rotor goes on to race, that's under 40 ml on the simulated kiosk, and the coasting pulses make up for it once water comes.
+Air that's too slow to race, as when it blows through a valve that has barely opened, is counted and charged as water unless coasting pulses are due. A worn valve or a froth makes that worse. These limits were measured on the simulated kiosk, calibrated down to 1.5 liters a minute, with 48 coasting pulses. Each froth has 6 ms between each 1 ms of air, and other mixtures can be worse.
 
-If it never races, nothing makes up for it, and a valve that closes again at once can pass about 200 ml each time. That happens on a quick pause or cancel, and when little is left to pour. **So on a main full of air, an order of 100 ml can finish with an empty cup, and a can that's resumed near its end can finish about 100 ml short.** Both are charged in full. There's no smallest order or top-up. The kiosk chooses what sizes to sell.
+| The main | Valve leaks | Air charged as the valve opens | 20 liters short after five pauses | Air charged in a quick stop | Orders that can finish empty |
+|-|-|-|-|-|-|
+| Air | nothing | 40 ml | 0 ml | 220 ml | under 120 ml |
+| Air | a twentieth | 110 ml | 0 ml | 1,050 ml | under 190 ml |
+| Air | a tenth | 180 ml | 300 ml | 1,900 ml | under 270 ml |
+| Air | an eighth | 220 ml | 500 ml | 2,350 ml | under 320 ml |
+| Froth at 1.5 liters a minute | nothing | 90 ml | 0 ml | 400 ml | under 400 ml |
+| Froth with no water | nothing | 190 ml | 350 ml | 450 ml | under 400 ml |
+| Froth with no water | a tenth | 210 ml | 450 ml | 650 ml | under 450 ml |
+
+- **As the valve opens,** air is charged until the rotor races. Once water comes, the coasting pulses give about 100 ml back.
+- **Each resume into air can cost that again,** since froth, or air through a worn valve, uses up the coasting pulses before the rotor races. The five pauses above had no clear water until the last resume. If the air comes in mid-flow, and each resume waits for the water, the can is full even with a tenth leaking, and under 700 ml over.
+- **A quick pause or cancel** closes the valve before the rotor has raced, so the air in that whole closing is charged, and nothing makes up for it.
+- **A small order can finish with an empty cup, or nearly, and is charged in full.** Its valve closes early in the same way. A can that's resumed with that little left can finish as short. There's no smallest order or top-up, so the kiosk chooses what sizes to sell.
+
+**More `coasting_pulses` help where the rotor races and water follows.** With 100, every can above is full after five pauses. Each one gives away about 2 ml after every race, and counts toward the doubtful allowance, so keep their worth well under that. They do nothing for air that comes before the first race, so they don't cure a quick stop or a small order.
 
 ## What's proved
 These hold for any pulses, times, button presses and changes of order, in a new driver or a restored one. A customer's order is the latest that wasn't refused, and a can is full once that order and its overfill have been counted. "Water" and "air" here are what the driver took each pulse for, which the sections above show can be wrong.
@@ -227,7 +242,7 @@ The proofs stop at the driver's answers. Calling `tick`, keeping calls from over
 - Which of its three refusals `change_order` gives, and that a record saved before there was such a call still restores.
 - The prediction, how it's learned, and that a fill with flowing water reaches its end.
 - That a record's bytes are laid out as record.stet says, and that a receipt remembers that its fill was restored from before the valve had shut.
-- How much real water a sputtering main or a power cut adds, and how much air passes for water. On a weak main, a fine froth passes for more than "When air passes for water" says, and leaves the can short. REVIEWS.md has the cases.
+- How much real water a sputtering main or a power cut adds, how much air passes for water, and how short surges leave a can.
 - That the interrupt uses only integers. test/integers_only.sh builds `pulse` and `tick` for x86-64, and fails if they or anything that they call, short of a panic's handler, use a floating-point register. It needs `ar`, `nm` and `objdump`, and doesn't look at other processors' code.
 
 bench/main.stet times the interrupt at about 9 ns a pulse on one x86-64 machine, over a year's 1.6 billion pulses.

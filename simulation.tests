@@ -418,11 +418,17 @@ test "with a worn valve, pauses for air don't leave the can short" {
 
 // Orders 20 liters from a froth, and resumes the fill so many times. The water clears at the last.
 // Returns what's in the can at the end.
-fn Kiosk.fill_through_froth(edit self, edit driver: Dispenser, flow: F64, pauses: Int) -> F64 {
+fn Kiosk.fill_through_froth(
+  edit self,
+  edit driver: Dispenser,
+  flow: F64,
+  water_ms: Int,
+  pauses: Int,
+) -> F64 {
   _ = driver.start(20_000, @now)
   @can_ml = 0.0
   for _ in 0..pauses {
-    @run_sputtering(edit driver, flow, water_ms: 6, air_ms: 1)
+    @run_sputtering(edit driver, flow, water_ms, air_ms: 1)
     _ = driver.resume(@now)
   }
 
@@ -434,5 +440,59 @@ fn Kiosk.fill_through_froth(edit self, edit driver: Dispenser, flow: F64, pauses
 test "pauses for froth on a weak main don't leave the can short" {
   var kiosk = Kiosk(:water(15.0))
   var driver = experienced(edit kiosk)
-  expect 20_000.0 <= kiosk.fill_through_froth(edit driver, 1.5, pauses: each(5, 1)) < 20_500.0
+  expect 20_000.0 <= kiosk.fill_through_froth(edit driver, 1.5, 6, pauses: each(5, 1)) < 20_500.0
+}
+
+// README.md's limits on air that passes for water, in the order of its columns. Each main has 1 ms
+// of air after each `water_ms`.
+table SlowAir   | leak: F64 | flow: F64 | water_ms: Int | limits_ml: (Int, Int, Int, Int) {
+  sound_valve   | 0.0       | 0.0       | 0             | (40, 0, 220, 120)
+  worn_valve    | 0.05      | 0.0       | 0             | (110, 0, 1_050, 190)
+  badly_worn    | 0.1       | 0.0       | 0             | (180, 300, 1_900, 270)
+  worst_worn    | 0.125     | 0.0       | 0             | (220, 500, 2_350, 320)
+  weak_froth    | 0.0       | 1.5       | 6             | (90, 0, 400, 400)
+  dry_froth     | 0.0       | 0.0       | 6             | (190, 350, 450, 400)
+  worn_in_froth | 0.1       | 0.0       | 6             | (210, 450, 650, 450)
+}
+
+test "air passes for no more water than README.md says" {
+  set_time_limit(120s)
+  air = each(SlowAir.all)
+  (opening_ml, five_pauses_ml, quick_stop_ml, empty_cup_ml) = air.limits_ml
+  var bench = Kiosk(:water(15.0))
+  var taught = experienced(edit bench)
+  saved = taught.save().bytes
+  bench.valve_leak = air.leak
+
+  for (coasting_pulses, short_ml) in [(u16(48), five_pauses_ml), (100, 0)] {
+    var kiosk = copy bench
+    var driver = Dispenser.restore(Config { ..config, coasting_pulses }, saved, [])
+    can_ml = kiosk.fill_through_froth(edit driver, air.flow, air.water_ms, pauses: 5)
+    expect F64(20_000 - short_ml) <= can_ml < 20_600.0
+  }
+
+  for open_ms in 9..1_200 by 10 {
+    var kiosk = copy bench, driver = Dispenser.restore(config, saved, [])
+    _ = driver.start(20_000, kiosk.now)
+    for elapsed_ms in 0..open_ms + 3_100 {
+      if elapsed_ms == open_ms { _ = driver.cancel(kiosk.now) }
+      kiosk.supply = sputtering(air.flow, air.water_ms, 1, elapsed_ms)
+      kiosk.run(edit driver, 1ms)
+    }
+
+    receipt = driver.collect() else panic("the fill was canceled")
+    expect F64(receipt.charged_ml) - kiosk.can_ml < F64(quick_stop_ml)
+  }
+
+  for ordered_ml in empty_cup_ml..1_000 by 20 {
+    var kiosk = copy bench, driver = Dispenser.restore(config, saved, [])
+    _ = driver.start(ordered_ml, kiosk.now)
+    kiosk.can_ml = 0.0
+    kiosk.run_sputtering(edit driver, air.flow, air.water_ms, air_ms: 1)
+    sale = driver.sale else panic("the receipt wasn't collected")
+    expect sale.phase == :paused(:air)
+    if ordered_ml > 800 {
+      expect F64(sale.delivered_ml()) - kiosk.can_ml < F64(opening_ml)
+    }
+  }
 }
