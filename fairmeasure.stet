@@ -39,7 +39,7 @@ pub type Slot = record.Slot
 pub const record_size = record.size
 
 pub type Valve = open | closed
-pub type Refusal = busy | not_paused | no_fill | already_full | already_canceled
+pub type Refusal = busy | not_paused | no_fill | already_full | already_canceled | already_poured
 
 Refusal is Shown {
   fn text(self) -> Text {
@@ -49,6 +49,7 @@ Refusal is Shown {
       :no_fill => "there's no fill to change"
       :already_full => "the order can't be changed, since the can is already full"
       :already_canceled => "the order can't be changed, since the fill was canceled"
+      :already_poured => "the order can't be less than what's already in the can"
     }
   }
 }

@@ -1,5 +1,5 @@
 // Changing the order during a fill, as a kiosk sees it.
-import fairmeasure { Config, Curve, Dispenser, Receipt, Refusal, Time, Valve }
+import fairmeasure { Config, Curve, Dispenser, Order, Receipt, Refusal, Time, Valve }
 
 const ms = 1_000
 const config = Config { racing_period: 3 * ms, coasting_pulses: 48, closing_micros: 3_000 * ms }
@@ -43,9 +43,9 @@ fn amounts(receipt: Receipt) -> (Int, Int, Int) {
   (receipt.ordered_ml, receipt.delivered_ml, receipt.charged_ml)
 }
 
-fn expect_refusal(edit tap: Dispenser, now: Time, refusal: Refusal) {
+fn expect_refusal(edit tap: Dispenser, now: Time, refusal: Refusal, ordered_ml: Order = 2_000) {
   before = (tap.sale, tap.totals)
-  _ = tap.change_order(2_000, now) catch e {
+  _ = tap.change_order(ordered_ml, now) catch e {
     expect e == refusal and (tap.sale, tap.totals) == before
     return
   }
@@ -191,4 +191,32 @@ test "a stopped fill whose can has its new order finishes once the valve has shu
   if not has_shut { _ = tap.tick(now + 1 * ms) }
   receipt = tap.collect() else panic("the fill didn't finish")
   expect amounts(receipt) == (300, 400, 300) and receipt.interruption == :requested
+}
+
+test "an order can be lowered to what's been counted into the can, and no further" {
+  var tap = pouring_a_liter(), now: Time = 0
+  _ = pulses(edit tap, 200, edit now)
+  expect_refusal(edit tap, now, :already_poured, ordered_ml: each(399, 1))
+  expect tap.valve() == :open and tap.sale?.remaining_ml() == 600
+
+  expect tap.change_order(400, now) == :open and pulses_to_close(edit tap, edit now) == 1
+  receipt = wait_for_receipt(edit tap, edit now)
+  expect amounts(receipt) == (400, 402, 400) and receipt.interruption is none
+}
+
+test "a paused fill can't be lowered below its count, before or after the valve has shut" {
+  var tap = pouring_a_liter(), now: Time = 0
+  _ = pulses(edit tap, 100, edit now)
+  _ = tap.pause(now)
+  expect_refusal(edit tap, now, :already_poured, ordered_ml: 1)
+  _ = wait_for_valve(edit tap, edit now)
+  expect_refusal(edit tap, now, :already_poured, ordered_ml: 1)
+}
+
+test "a fill that's full or canceled refuses an order below its count for that reason" {
+  (count, refusal) = each((501, Refusal.already_full), (100, Refusal.already_canceled))
+  var tap = pouring_a_liter(), now: Time = 0
+  _ = pulses(edit tap, count, edit now)
+  if refusal is :already_canceled { _ = tap.cancel(now) }
+  expect_refusal(edit tap, now, refusal, ordered_ml: 1)
 }
