@@ -280,6 +280,11 @@ pub fn Dispenser.change_order(edit self, ordered_ml: Order, now: Time) -> Valve 
   claim @valve() is :closed or (old self).valve() is :open
   claim identical(@shutoff, old @shutoff)
 
+  // The new order covers every whole milliliter that's been counted, so none is given away.
+  claim if succeeds {
+    @sale is some(fill) and fill.poured < (fill.ordered_ml + 1) * 1_000_000
+  }
+
   edit fill = @sale else fail :no_fill
   if fill.interruption == :canceled { fail :already_canceled }
   if fill.poured >= fill.target { fail :already_full }

@@ -2,7 +2,7 @@
 // list of the pulses and works every figure out from that. It only watches the valve, and doesn't
 // predict when the driver will close it early.
 import fairmeasure {
-  Config, Curve, Dispenser, Interruption, Phase, TestFill, Valve, calibrate, record_size,
+  Config, Curve, Dispenser, Interruption, Phase, Refusal, TestFill, Valve, calibrate, record_size,
 }
 
 const ms = 1_000
@@ -236,12 +236,20 @@ fn Model.step(edit self, edit driver: Dispenser, step: Step) {
 
 fn Model.change_order(edit self, edit driver: Dispenser, ml: SmallOrder) {
   (sale, totals) = (driver.sale, driver.totals)
-  valve = driver.change_order(ml, @clock()) catch _ {
-    expect not @is_owed() and (driver.sale, driver.totals) == (sale, totals)
+  refusal: Refusal? = match @order {
+    none => :no_fill
+    _ if @interruptions.get(@customer) == :canceled => :already_canceled
+    _ if not @is_owed() => :already_full
+    _ if ml < @can_nl() / 1_000_000 => :already_poured
+    else => none
+  }
+
+  valve = driver.change_order(ml, @clock()) catch e {
+    expect refusal == e and (driver.sale, driver.totals) == (sale, totals)
     return
   }
 
-  expect @is_owed() and driver.totals == totals
+  expect refusal is none and driver.totals == totals
   @order = ml
   expect valve == if @is_owed() { @valve } else { Valve.closed }
   expect driver.sale?.phase == match sale?.phase {
