@@ -1,8 +1,7 @@
 # Notes
 
 ## Open questions
-- What if an order is lowered so far that the can already has it and its overfill? The ticket has a fill go on pouring or stay paused, but rule 6 forbids an open valve then, and so a paused fill couldn't resume as rule 4 promises. So the change is accepted, and the can is full: a pouring fill closes at once, and a paused one finishes.
-- Should an order be allowed below what's already in the can? It is, since the ticket lists no such refusal. The charge follows the new order, so the rest is free: 19 liters changed to 1 ml are charged as 1 ml. A kiosk that doesn't want that has to check `delivered_ml()` first.
+None.
 
 ## Rules that must always hold
 1. I'm never charged for a pulse that was classified as air, and a doubtful or suspect pulse is still air.
@@ -22,11 +21,13 @@
 15. A change that's refused changes nothing.
 16. A sudden gap in the flow never makes a pulse of water count for more than at the previous pulse's pace. A gap is sudden if it more than doubles the period.
 17. Once my closing valve has coasting pulses due, nothing more in that closing is charged to me.
+18. No change takes my order below the milliliters already counted into my can.
 
 ## Other rules
 - Once an order has been changed, "my order" in every rule is the latest one that wasn't refused.
 - A change that leaves the can full can't be undone, since a full can's order can't be changed. If it closes the valve, that closing teaches nothing.
 - A canceled fill's change is refused as `already_canceled`, even if its can then filled up as the valve closed.
+- Once the count has passed the order, a change to that same order is refused as `already_poured` too.
 - A fill whose order was changed can still become a test fill.
 - If the doubtful allowance has changed, the new one decides whether a restored fill is paused for `air` or `power_cut`.
 - Whether a record is sound doesn't depend on the settings, or on the slot that it's found in.

@@ -72,9 +72,9 @@ Smaller slips get through, as do hand-written fills that are all wrong alike.
 - What remains, and the receipt's order and charge, follow the new order. The overfill is worked out afresh, by the present setting.
 - A fill that's pouring goes on pouring, and one that's paused stays paused for its reason. One that's closing goes on closing, and is topped up as usual if it's then short.
 - The fill keeps its number and its counts. A change isn't an interruption, and renews neither `dry_micros` nor the doubtful allowance.
-- It fails with `no_fill`, `already_full` or `already_canceled`, and then changes nothing. So take more money only once it has been accepted.
+- It fails with `no_fill`, `already_full` or `already_canceled`, or else with `already_poured` if the new order is below `sale.delivered_ml()`. Exactly that much is accepted. A refusal changes nothing. So take more money only once it has been accepted.
 
-**If the can already has the new order and its overfill, it's full.** An open valve closes at once, a paused fill finishes, and the order can't be changed again. The charge still follows the new order, so **water beyond it is free**. To limit that, compare the new order with `sale.delivered_ml()` first. That leaves out what will pass while an open valve closes, which on the simulated kiosk is about 300 ml at 15 liters a minute.
+**If the can already has the new order and its overfill, it's full.** An open valve closes at once, a paused fill finishes, and the order can't be changed again. An order that's lowered to the count usually still lacks its overfill, so the fill pours that, or stays paused until it's resumed or canceled. Either way, **what passes while the valve then closes is free**, which on the simulated kiosk is about 300 ml at 15 liters a minute.
 
 ## Power cuts
 **The valve must close by itself without power.** A restored driver takes it to be shut already.
@@ -216,7 +216,7 @@ These hold for any pulses, times, button presses and changes of order, in a new 
 - `pause` changes nothing in a fill that `air`, `no_water`, `power_cut` or an earlier pause has already stopped, even if its valve is still closing. Until `resume`, only `cancel` changes that fill's reason.
 - After `cancel`, nothing opens the valve for that fill again, and a tick after the closing time makes its receipt ready.
 - Pausing and resuming don't change what remains. Once the valve has shut for a pause, no pulse changes it either. A paused fill can always be resumed, until it's canceled or a change of order leaves its can full.
-- `change_order` is refused exactly if there's no fill, or it's full or canceled, and then it changes nothing. It never alters the water counted into the can, the totals or what was learned of the valve, and never opens the valve itself, though a top-up may follow.
+- `change_order` is refused exactly if there's no fill, the fill is full or canceled, or the new order is below the whole milliliters counted into the can, and then it changes nothing. It never alters the water counted into the can, the totals or what was learned of the valve, and never opens the valve itself, though a top-up may follow.
 - An accepted change gives the fill its new order, with the present overfill. It keeps its number, counts, interruption, dry time and doubtful water. It keeps its phase too, unless the can is then full, when a pouring fill starts to close and a paused one finishes.
 
 ### Leaks
@@ -239,7 +239,7 @@ The proofs stop at the driver's answers. Calling `tick`, keeping calls from over
 ## What's only tested
 - That the counted water matches the real water. Whole fills are run on the simulated kiosk, whose 20-liter cans come out full and typically under 100 ml over. Nothing has run on real hardware.
 - How `calibrate` turns test fills into a curve's points, which fills its errors name, and the counts of pulses and the time that a receipt gives for a test fill.
-- Which of its three refusals `change_order` gives, and that a record saved before there was such a call still restores.
+- Which of its four refusals `change_order` gives, and that records from earlier versions of the driver still restore.
 - The prediction, how it's learned, and that a fill with flowing water reaches its end.
 - That a record's bytes are laid out as record.stet says, and that a receipt remembers that its fill was restored from before the valve had shut.
 - How much real water a sputtering main or a power cut adds, how much air passes for water, and how short surges leave a can.

@@ -269,9 +269,11 @@ pub fn Dispenser.start(edit self, ordered_ml: Order, now: Time) -> Valve fails R
 
 // Makes `ordered_ml` the fill's whole amount. If the can already has that and its overfill, it's
 // full: an open valve closes, and a paused fill finishes. Otherwise the fill carries on as it was.
-// It fails with `no_fill`, `already_canceled` or `already_full`.
+// It fails with `no_fill`, `already_canceled` or `already_full`, or else with `already_poured` if
+// `ordered_ml` is below the fill's `delivered_ml()`.
 pub fn Dispenser.change_order(edit self, ordered_ml: Order, now: Time) -> Valve fails Refusal {
-  claim succeeds == ((old @sale) is some(fill) and is_owed_water(fill))
+  claim succeeds
+    == ((old @sale) is some(fill) and is_owed_water(fill) and ordered_ml >= fill.poured / 1_000_000)
   claim if fails { identical(self, old self) } else { result == @valve() }
   claim if succeeds { has_new_order(old @sale, @sale, ordered_ml, now, @config) }
 
@@ -288,6 +290,7 @@ pub fn Dispenser.change_order(edit self, ordered_ml: Order, now: Time) -> Valve 
   edit fill = @sale else fail :no_fill
   if fill.interruption == :canceled { fail :already_canceled }
   if fill.poured >= fill.target { fail :already_full }
+  if ordered_ml < fill.delivered_ml() { fail :already_poured }
   fill.change_order(ordered_ml, now, @config)
   @valve()
 }

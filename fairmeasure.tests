@@ -501,6 +501,16 @@ test "a record with a right checksum is passed over if its figures break a rule"
   expect Dispenser.restore(tap.config, sound.bytes, forged.bytes).last_record == 1
 }
 
+test "an old record whose order was lowered below its count still restores" {
+  var tap = kiosk(), now: Time = 0
+  _ = tap.start(100, now)
+  _ = tap.pulses(10, 10 * ms, edit now)
+  var saved = Contents { ..tap.contents(), number: 1 }
+  (saved.sale[0], saved.sale[1]) = (1, 1_000_000)  // The order and its target.
+  tap = Dispenser.restore(tap.config, record.encode(saved).bytes, [])
+  expect tap.collect() is some(Receipt { delivered_ml: 20, charged_ml: 1, .. })
+}
+
 // Kiosks keep records, so if this has to change, so does the version in record.stet.
 test "the figures of a record, worked by hand" {
   var tap = Dispenser(long_coast, Curve.flat(2_000_000)), now: Time = 0

@@ -198,7 +198,7 @@ internal fn Sale.resume(edit self, now: Time) -> Bool {
 // Replaces the order, and works its overfill out afresh. The fill carries on as it was, unless that
 // leaves the can full, since the valve may not be open, or wait to open, for a full can.
 internal fn Sale.change_order(edit self, ordered_ml: Order, now: Time, config: Config) {
-  proved require not @is_over()
+  proved require not @is_over() and ordered_ml >= @delivered_ml()
 
   @ordered_ml = ordered_ml
   @target = target_for(ordered_ml, config.overfill_per_mille)

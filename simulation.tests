@@ -346,7 +346,10 @@ test "an order that's lowered to about what the can has gets no more than the va
   kiosk.can_ml = 0.0
   while kiosk.can_ml < 10_000.0 { kiosk.run(edit driver, 1ms) }
 
-  ordered_ml = each(5_000, 10_000, 10_100, 10_280)
+  counted_ml = driver.sale?.delivered_ml() else panic("the receipt wasn't collected")
+  expect driver.change_order(5_000, kiosk.now) fails :already_poured
+
+  ordered_ml = each(counted_ml, 10_100, 10_280)
   _ = driver.change_order(ordered_ml, kiosk.now)
   expect kiosk.finish(edit driver)?.charged_ml == ordered_ml
 

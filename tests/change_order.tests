@@ -4,6 +4,9 @@ import fairmeasure { Config, Curve, Dispenser, Order, Receipt, Refusal, Time, Va
 const ms = 1_000
 const config = Config { racing_period: 3 * ms, coasting_pulses: 48, closing_micros: 3_000 * ms }
 
+// With these, an order that's lowered to the can's count leaves it full.
+const no_overfill = Config { ..config, overfill_per_mille: 0 }
+
 // Each pulse is 2 ml.
 fn pouring_a_liter(settings: Config = config) -> Dispenser {
   var tap = Dispenser(settings, Curve.flat(2_000_000))
@@ -151,13 +154,10 @@ test "a changed order is restored, and the next change takes the new overfill" {
 }
 
 test "an order that the can already has, with its overfill, closes the valve at once" {
-  var tap = pouring_a_liter(), now: Time = 0
+  var tap = pouring_a_liter(no_overfill), now: Time = 0
   _ = tap.change_order(2_000, now)
   _ = pulses(edit tap, 501, edit now)
-  expect tap.change_order(1_001, now) == :open and tap.sale?.remaining_ml() == 0
-
-  ordered_ml = each(1_000, 1)
-  expect tap.change_order(ordered_ml, now) == :closed
+  expect tap.change_order(1_003, now) == :open and tap.change_order(1_002, now) == :closed
   expect_refusal(edit tap, now, :already_full)
 
   // The closing time runs from the change, and what passes in it belongs to the sale.
@@ -165,32 +165,32 @@ test "an order that the can already has, with its overfill, closes the valve at 
   expect tap.collect() is none
   _ = pulses(edit tap, 1, edit now)
   receipt = tap.collect() else panic("the fill didn't finish")
-  expect amounts(receipt) == (ordered_ml, 1_600, ordered_ml) and receipt.interruption is none
+  expect amounts(receipt) == (1_002, 1_600, 1_002) and receipt.interruption is none
 }
 
 test "a closing that a change began teaches nothing" {
-  var tap = pouring_a_liter(), now: Time = 0
+  var tap = pouring_a_liter(no_overfill), now: Time = 0
   _ = pulses(edit tap, 400, edit now)
-  _ = tap.change_order(500, now)
+  expect tap.change_order(800, now) == :closed
   _ = pulses(edit tap, 20, edit now)
   _ = wait_for_receipt(edit tap, edit now)
   expect tap.lead_micros() == 0
 }
 
 test "a stopped fill whose can has its new order finishes once the valve has shut" {
-  var tap = pouring_a_liter(), now: Time = 0
+  var tap = pouring_a_liter(no_overfill), now: Time = 0
   _ = pulses(edit tap, 200, edit now)
   _ = tap.pause(now)
   has_shut = each(false, true)
   now += if has_shut { 3_000 * ms } else { 2_999 * ms }
   _ = tap.tick(now)
 
-  expect tap.change_order(300, now) == :closed
+  expect tap.change_order(400, now) == :closed
   expect tap.resume(now) fails :not_paused
   expect (tap.sale?.phase == :finished) == has_shut
   if not has_shut { _ = tap.tick(now + 1 * ms) }
   receipt = tap.collect() else panic("the fill didn't finish")
-  expect amounts(receipt) == (300, 400, 300) and receipt.interruption == :requested
+  expect amounts(receipt) == (400, 400, 400) and receipt.interruption == :requested
 }
 
 test "an order can be lowered to what's been counted into the can, and no further" {
@@ -199,7 +199,8 @@ test "an order can be lowered to what's been counted into the can, and no furthe
   expect_refusal(edit tap, now, :already_poured, ordered_ml: each(399, 1))
   expect tap.valve() == :open and tap.sale?.remaining_ml() == 600
 
-  expect tap.change_order(400, now) == :open and pulses_to_close(edit tap, edit now) == 1
+  expect tap.change_order(400, now) == :open and tap.sale?.remaining_ml() == 0
+  expect pulses_to_close(edit tap, edit now) == 1
   receipt = wait_for_receipt(edit tap, edit now)
   expect amounts(receipt) == (400, 402, 400) and receipt.interruption is none
 }
@@ -219,4 +220,22 @@ test "a fill that's full or canceled refuses an order below its count for that r
   _ = pulses(edit tap, count, edit now)
   if refusal is :already_canceled { _ = tap.cancel(now) }
   expect_refusal(edit tap, now, refusal, ordered_ml: 1)
+}
+
+test "only whole milliliters bar a lower order, and the fraction may be its overfill" {
+  var tap = Dispenser(config, Curve.flat(2_999_999))
+  _ = tap.start(1_000, 0)
+  _ = tap.pulse(10 * ms)
+  expect_refusal(edit tap, 10 * ms, :already_poured, ordered_ml: 1)
+  expect tap.change_order(2, 10 * ms) == :closed
+}
+
+test "a paused fill that's lowered to its count stays paused, until it's canceled" {
+  var tap = pouring_a_liter(), now: Time = 0
+  _ = pulses(edit tap, 100, edit now)
+  _ = tap.pause(now)
+  _ = wait_for_valve(edit tap, edit now)
+  expect tap.change_order(200, now) == :closed and tap.sale?.phase == :paused(:requested)
+  _ = tap.cancel(now)
+  expect tap.collect().map(amounts) == (200, 200, 200)
 }
