@@ -1,5 +1,5 @@
 import random
-import ./fairmeasure { Interruption, calibrate }
+import ./fairmeasure { CalibrationError, Interruption, calibrate }
 
 fn uncalibrated() -> Dispenser { Dispenser(config, data_sheet_curve()) }
 
@@ -276,7 +276,8 @@ test "a sputtering main raises the alarm if the valve is stuck open, and not if 
 }
 
 // A driver that has been calibrated, and has then served eight cans.
-fn experienced(edit kiosk: Kiosk, rates: [F64] = five_rates) -> Dispenser {
+pub fn experienced(edit kiosk: Kiosk, rates: [F64] = five_rates) -> Dispenser
+    fails Refusal | CalibrationError {
   var driver = calibrated(edit kiosk, rates)
   for _ in 0..8 { expect kiosk.fill(edit driver, 20_000) is not none }
   driver
