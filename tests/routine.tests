@@ -61,3 +61,34 @@ test "a cut just after a larger order is paid for doesn't undo it" {
   stall.cut_power()
   expect stall.driver.sale?.phase == :paused(:power_cut) and stall.driver.sale?.ordered_ml == 20_000
 }
+
+type WaitMs = Int where 0 <= it <= 5_000
+type SomeOrder = Int where 1 <= it <= 20_000
+type Step = wait(WaitMs) | change_order(SomeOrder) | cancel | pause | resume | cut
+
+test "whenever the power fails, the fill stays as it was when money changed hands" (
+  steps: List<Step>,
+) {
+  set_time_limit(120s)
+  var stall = Stall.start(), paid_ml = 10_000, is_canceled = false
+  for step in steps + [Step.cut] {
+    match step {
+      :wait(duration_ms) => stall.run(duration_ms)
+      :change_order(ml) => {
+        stall.change_order(ml) catch _ { continue }
+        paid_ml = ml
+      }
+      :cancel => {
+        stall.cancel()
+        is_canceled = true
+      }
+      :pause => _ = stall.driver.pause(stall.kiosk.now)
+      :resume => _ = stall.driver.resume(stall.kiosk.now) catch _ { continue }
+      :cut => stall.cut_power()
+    }
+
+    fill = stall.driver.sale else panic("the fill was lost")
+    expect fill.ordered_ml == paid_ml
+    if fill.poured < fill.target { expect (fill.interruption == :canceled) == is_canceled }
+  }
+}
