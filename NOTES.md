@@ -22,6 +22,7 @@ None.
 16. A sudden gap in the flow never makes a pulse of water count for more than at the previous pulse's pace. A gap is sudden if it more than doubles the period.
 17. Once my closing valve has coasting pulses due, nothing more in that closing is charged to me.
 18. No change takes my order below the milliliters already counted into my can.
+19. If the kiosk follows the saving routine, no cut undoes my cancel or my change of order once money has changed hands for it.
 
 ## Other rules
 - Once an order has been changed, "my order" in every rule is the latest one that wasn't refused.

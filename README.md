@@ -72,7 +72,7 @@ Smaller slips get through, as do hand-written fills that are all wrong alike.
 - What remains, and the receipt's order and charge, follow the new order. The overfill is worked out afresh, by the present setting.
 - A fill that's pouring goes on pouring, and one that's paused stays paused for its reason. One that's closing goes on closing, and is topped up as usual if it's then short.
 - The fill keeps its number and its counts. A change isn't an interruption, and renews neither `dry_micros` nor the doubtful allowance.
-- It fails with `no_fill`, `already_full` or `already_canceled`, or else with `already_poured` if the new order is below `sale.delivered_ml()`. Exactly that much is accepted. A refusal changes nothing. So take more money only once it has been accepted.
+- It fails with `no_fill`, `already_full` or `already_canceled`, or else with `already_poured` if the new order is below `sale.delivered_ml()`. Exactly that much is accepted. A refusal changes nothing. Money changes hands only once the change has been accepted and its record is written, as "Power cuts" says.
 
 **If the can already has the new order and its overfill, it's full.** An open valve closes at once, a paused fill finishes, and the order can't be changed again. An order that's lowered to the count usually still lacks its overfill, so the fill pours that, or stays paused until it's resumed or canceled. Either way, **what passes while the valve then closes is free**, which on the simulated kiosk is about 300 ml at 15 liters a minute.
 
@@ -81,10 +81,11 @@ Smaller slips get through, as do hand-written fills that are all wrong alike.
 
 `driver.save()` gives a record: its `bytes`, its `number`, counting from 1, and its `slot`, which is `first` for odd numbers and `second` for even ones. There are always `record_size` bytes, which is 358, and they mean the same on every processor. The kiosk stores them, by this routine:
 1. **Write every record to its slot,** and finish that write before the next. If one fails, write the same record again. Writing one slot mustn't disturb the other, so on flash give each its own sector. Mask the interrupt for `save`, but not for the write.
-2. **Save after each `start`, and before opening the valve. Save after each `change_order` too,** or a cut brings the old order back. If the change closes the valve, close it first.
-3. **Save about once a second during a fill.**
-4. **Save before and after `collect`.** Settle the receipt between the two, or a cut could lose it.
-5. **Ignore a receipt whose `number` is already settled.** Fills are numbered from 1. A restored one keeps its number, and later ones go on from there.
+2. **Save after each `start`, and before opening the valve.**
+3. **Save straight after each `cancel` or `change_order`,** or a cut undoes it. If the call closes the valve, tell the valve first. **Money for either changes hands only after that record is written.**
+4. **Save about once a second during a fill.**
+5. **Save before and after `collect`.** Settle the receipt between the two, or a cut could lose it.
+6. **Ignore a receipt whose `number` is already settled.** Fills are numbered from 1. A restored one keeps its number, and later ones go on from there.
 
 ```stet
 import kiosk/fairmeasure { Config, Curve, Dispenser, record_size }
@@ -105,6 +106,9 @@ fn main() {
   if driver.sale is some(fill) {
     Console.print("fill {fill.number} is {fill.phase}, with {fill.remaining_ml()} ml to go")
   }
+
+  _ = driver.cancel(0)  // Tell the valve to close first.
+  save(edit driver, edit slots)  // Give a refund only once this is written.
 }
 
 fn save(edit driver: Dispenser, edit slots: [[u8; record_size]; 2]) {
@@ -185,7 +189,7 @@ Air that's too slow to race, as when it blows through a valve that has barely op
 ## What's proved
 These hold for any pulses, times, button presses and changes of order, in a new driver or a restored one. A customer's order is the latest that wasn't refused, and a can is full once that order and its overfill have been counted. "Water" and "air" here are what the driver took each pulse for, which the sections above show can be wrong.
 
-**Across a power cut, they cover only what was saved.** A restored driver goes on from its record. So a `cancel` or a change of order that wasn't saved is undone, and a receipt may come twice.
+**Across a power cut, they cover only what was saved.** A restored driver goes on from its record. So a `cancel` or a change of order that wasn't saved is undone, which is why the routine saves at once, and a receipt may come twice.
 
 ### Charges and books
 - A pulse that's classified as air adds nothing to the can or the charge. It's air exactly if it came sooner than `racing_period` after the last, or while coasting pulses were due. A race makes `coasting_pulses` of them due, and any other pulse uses one up, except that no pulse in a fill's closing time leaves fewer due.
@@ -240,6 +244,7 @@ The proofs stop at the driver's answers. Calling `tick`, keeping calls from over
 - That the counted water matches the real water. Whole fills are run on the simulated kiosk, whose 20-liter cans come out full and typically under 100 ml over. Nothing has run on real hardware.
 - How `calibrate` turns test fills into a curve's points, which fills its errors name, and the counts of pulses and the time that a receipt gives for a test fill.
 - Which of its four refusals `change_order` gives, and that records from earlier versions of the driver still restore.
+- That a kiosk that follows the saving routine never loses a cancel or a change that money changed hands for.
 - The prediction, how it's learned, and that a fill with flowing water reaches its end.
 - That a record's bytes are laid out as record.stet says, and that a receipt remembers that its fill was restored from before the valve had shut.
 - How much real water a sputtering main or a power cut adds, how much air passes for water, and how short surges leave a can.

@@ -270,7 +270,7 @@ pub fn Dispenser.start(edit self, ordered_ml: Order, now: Time) -> Valve fails R
 // Makes `ordered_ml` the fill's whole amount. If the can already has that and its overfill, it's
 // full: an open valve closes, and a paused fill finishes. Otherwise the fill carries on as it was.
 // It fails with `no_fill`, `already_canceled` or `already_full`, or else with `already_poured` if
-// `ordered_ml` is below the fill's `delivered_ml()`.
+// `ordered_ml` is below the fill's `delivered_ml()`. Write a record before money changes hands.
 pub fn Dispenser.change_order(edit self, ordered_ml: Order, now: Time) -> Valve fails Refusal {
   claim succeeds
     == ((old @sale) is some(fill) and is_owed_water(fill) and ordered_ml >= fill.poured / 1_000_000)
@@ -324,7 +324,8 @@ pub fn Dispenser.resume(edit self, now: Time) -> Valve fails Refusal {
   @valve()
 }
 
-// Ends the fill short. Its receipt is ready once the valve has shut.
+// Ends the fill short. Its receipt is ready once the valve has shut. Tell the valve to close, and
+// then write a record before money changes hands.
 pub fn Dispenser.cancel(edit self, now: Time) -> Valve {
   claim is_same_fill(old @sale, @sale) and identical(@totals, old @totals)
   claim result == :closed and @valve() == :closed

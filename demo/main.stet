@@ -4,12 +4,18 @@ import ../simulation { Kiosk }
 
 const can_ml = 20_000
 
+type Slots = [List<u8>; 2]
+
 fn main() {
   var kiosk = Kiosk(:water(12.0))
   var driver = Dispenser(simulation.config, simulation.data_sheet_curve())
   run_test_fills(edit kiosk, edit driver)
   serve_customers(edit kiosk, edit driver)
-  serve_through_power_cut(edit kiosk, edit driver)
+
+  // These two follow README.md's routine for saving.
+  var slots: Slots = [[], []]
+  serve_until_canceled(edit kiosk, edit driver, edit slots)
+  serve_through_power_cut(edit kiosk, edit driver, edit slots)
 
   kiosk.valve_leak = 0.1
   kiosk.run(edit driver, 5m)
@@ -59,12 +65,6 @@ fn serve_customers(edit kiosk: Kiosk, edit driver: Dispenser) {
     tap.run(edit controller, 1m)
     _ = controller.resume(tap.now) catch _ { panic("the fill was paused") }
   })
-
-  serve("the mains fail, canceled", edit kiosk, edit driver, (edit tap, edit controller) => {
-    tap.supply = :water(0.0)
-    tap.run(edit controller, 1m)
-    _ = controller.cancel(tap.now)
-  })
 }
 
 // Fills a can at 15 liters a minute, apart from what happens to it ten seconds in.
@@ -83,16 +83,28 @@ fn serve(
   print_fill(title, kiosk.finish(edit driver) else panic("the water is back"), kiosk)
 }
 
-// The power fails 40.9 seconds into a can, and only the two slots outlast it.
-fn serve_through_power_cut(edit kiosk: Kiosk, edit driver: Dispenser) {
-  var slots: [List<u8>; 2] = [[], []]
+fn serve_until_canceled(edit kiosk: Kiosk, edit driver: Dispenser, edit slots: Slots) {
   kiosk.can_ml = 0.0
   _ = driver.start(can_ml, kiosk.now)
   save(edit driver, edit slots)
-  for _ in 0..40 {
-    kiosk.run(edit driver, 1s)
-    save(edit driver, edit slots)
-  }
+  run_and_save(edit kiosk, edit driver, edit slots, seconds: 10)
+  kiosk.supply = :water(0.0)
+  run_and_save(edit kiosk, edit driver, edit slots, seconds: 60)
+
+  _ = driver.cancel(kiosk.now)
+  save(edit driver, edit slots)  // Any refund waits for this.
+  receipt = driver.collect() else panic("the valve had shut already")
+  print_fill("the mains fail, canceled", receipt, kiosk)
+  save(edit driver, edit slots)
+}
+
+// The power fails 40.9 seconds into a can, and only the two slots outlast it.
+fn serve_through_power_cut(edit kiosk: Kiosk, edit driver: Dispenser, edit slots: Slots) {
+  kiosk.can_ml = 0.0
+  kiosk.supply = :water(15.0)
+  _ = driver.start(can_ml, kiosk.now)
+  save(edit driver, edit slots)
+  run_and_save(edit kiosk, edit driver, edit slots, seconds: 40)
 
   kiosk.run(edit driver, 900ms)
   kiosk.cut_power(10m)
@@ -101,8 +113,7 @@ fn serve_through_power_cut(edit kiosk: Kiosk, edit driver: Dispenser) {
 
   _ = driver.resume(kiosk.now)
   while driver.sale?.phase != :finished {
-    kiosk.run(edit driver, 1s)
-    save(edit driver, edit slots)
+    run_and_save(edit kiosk, edit driver, edit slots, seconds: 1)
   }
 
   print_fill("a power cut halfway", driver.collect() else panic("the fill has finished"), kiosk)
@@ -110,7 +121,14 @@ fn serve_through_power_cut(edit kiosk: Kiosk, edit driver: Dispenser) {
   Console.print("Fill {waiting.number} was restored with {waiting.remaining_ml()} ml to go.")
 }
 
-fn save(edit driver: Dispenser, edit slots: [List<u8>; 2]) {
+fn run_and_save(edit kiosk: Kiosk, edit driver: Dispenser, edit slots: Slots, seconds: Int) {
+  for _ in 0..seconds {
+    kiosk.run(edit driver, 1s)
+    save(edit driver, edit slots)
+  }
+}
+
+fn save(edit driver: Dispenser, edit slots: Slots) {
   record = driver.save()
   slots[Int(record.slot)] = record.bytes
 }

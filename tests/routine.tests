@@ -28,12 +28,15 @@ fn Stall.run(edit self, duration_ms: Int) {
   }
 }
 
-// The routine's save comes after the money is taken.
 fn Stall.change_order(edit self, ordered_ml: Order) {
   _ = @driver.change_order(ordered_ml, @kiosk.now)
+  @save()
 }
 
-fn Stall.cancel(edit self) { _ = @driver.cancel(@kiosk.now) }
+fn Stall.cancel(edit self) {
+  _ = @driver.cancel(@kiosk.now)
+  @save()
+}
 
 fn Stall.cut_power(edit self) {
   @kiosk.cut_power(30s)
