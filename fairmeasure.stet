@@ -184,13 +184,14 @@ pub fn Dispenser.pulse(edit self, at: Time) -> Valve {
       and @sale?.doubtful == (old @sale)?.doubtful
   }
 
-  previous_period = @meter.last_period
-  is_closing = @sale is some(fill) and fill.is_closing(at, @config)
-  reading = @meter.read(at, @config, is_closing)
+  (previous_period, coasting_due) = (@meter.last_period, @meter.coasting)
+  reading = @meter.read(at, @config)
   match reading {
     :racing | :coasting(_) => {
       @totals.add_pulse(:air, @config)
       if edit @sale is some(fill) and fill.is_receiving(at, @config) {
+        // A closing valve slows air to the pace of water, for longer than the coasting would last.
+        if fill.is_closing(at, @config) { @meter.keep_coasting(coasting_due) }
         fill.add_air()
         if reading is :coasting(period) { fill.add_doubt(@curve.pulse_volume(period), at, @config) }
       } else if reading is :coasting(period) {

@@ -18,15 +18,12 @@ pub type Meter {
 
 pub fn Meter.new(coasting: u16 = 0) -> Meter { Meter { coasting } }
 
-// A closing valve slows air to the pace of water, for more pulses than any count would cover. So
-// while `is_closing`, no pulse leaves fewer coasting pulses due.
-pub fn Meter.read(edit self, at: Time, config: Config, is_closing: Bool = false) -> Reading {
+pub fn Meter.read(edit self, at: Time, config: Config) -> Reading {
   spec races = (old @last_pulse_at) is some(last) and at - last < config.racing_period
-  spec usually_due = if races { config.coasting_pulses } else { max(old @coasting - 1, 0) }
 
   claim (result is not :water(_)) == (races or old @coasting > 0)
   claim (result is :racing) == races
-  claim @coasting == if is_closing { max(usually_due, old @coasting) } else { usually_due }
+  claim @coasting == if races { config.coasting_pulses } else { max(old @coasting - 1, 0) }
   claim @last_pulse_at == at
 
   // A time that's out of order makes this 0, so it counts as air and isn't charged for.
@@ -35,15 +32,17 @@ pub fn Meter.read(edit self, at: Time, config: Config, is_closing: Bool = false)
   @last_period = period
 
   if period < config.racing_period {
-    // More may be due than the settings give, if the driver was restored with new ones.
-    if not is_closing or @coasting < config.coasting_pulses { @coasting = config.coasting_pulses }
+    @coasting = config.coasting_pulses
     return :racing
   }
 
   if @coasting > 0 {
-    if not is_closing { @coasting -= 1 }
+    @coasting -= 1
     return :coasting(period)
   }
 
   :water(period)
 }
+
+// Leaves at least so many coasting pulses due.
+pub fn Meter.keep_coasting(edit self, due: u16) { @coasting = max(@coasting, due) }
