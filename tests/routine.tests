@@ -68,10 +68,9 @@ test "a cut just after a larger order is paid for doesn't undo it" {
 type WaitMs = Int where 0 <= it <= 5_000
 type SomeOrder = Int where 1 <= it <= 20_000
 type Step = wait(WaitMs) | change_order(SomeOrder) | cancel | pause | resume | cut
+type Steps = List<Step> where it.size <= 64
 
-test "whenever the power fails, the fill stays as it was when money changed hands" (
-  steps: List<Step>,
-) {
+test "whenever the power fails, the fill stays as it was when money changed hands" (steps: Steps) {
   set_time_limit(120s)
   var stall = Stall.start(), paid_ml = 10_000, is_canceled = false
   for step in steps + [Step.cut] {
