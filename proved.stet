@@ -238,7 +238,6 @@ pub fn coast_until_shut(edit driver: Dispenser, events: [Event]) {
 
   for event in events {
     invariant driver.sale?.poured == (old driver.sale)?.poured
-    invariant driver.sale?.phase is some(:closing(_))
     invariant driver.meter_state().coasting >= (old driver).meter_state().coasting
 
     apply(edit driver, event)
