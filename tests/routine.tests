@@ -65,6 +65,13 @@ test "a cut just after a larger order is paid for doesn't undo it" {
   expect stall.driver.sale?.phase == :paused(:power_cut) and stall.driver.sale?.ordered_ml == 20_000
 }
 
+test "a cut just after a smaller order is refunded doesn't undo it" {
+  var stall = Stall.start()
+  stall.change_order(1)
+  stall.cut_power()
+  expect stall.driver.sale?.ordered_ml == 1
+}
+
 type WaitMs = Int where 0 <= it <= 5_000
 type SomeOrder = Int where 1 <= it <= 20_000
 type Step = wait(WaitMs) | change_order(SomeOrder) | cancel | pause | resume | cut
