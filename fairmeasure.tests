@@ -457,6 +457,24 @@ test "coasting is used up from the moment that the closing time is over" {
   expect (tap.totals.suspect_ml(), tap.totals.leaked_ml()) == (96, 2)
 }
 
+test "a race in one fill's closing leaves its coasting for the next, even an hour later" {
+  var tap = Dispenser(long_coast, Curve.flat(2_000_000)), now: Time = 0
+  _ = tap.start(1_000, now)
+  _ = tap.pulses(501, 10 * ms, edit now)
+  _ = tap.race_then(100, edit now)
+  _ = tap.tick(8_010 * ms)
+  receipt = tap.collect() else panic("the fill didn't finish")
+  expect (receipt.delivered_ml, receipt.charged_ml, receipt.air_pulses) == (1_002, 1_000, 101)
+  expect receipt.interruption is none
+
+  now = 3_600_000 * ms
+  _ = tap.start(1_000, now)
+  _ = tap.pulses(48, 10 * ms, edit now)
+  expect tap.sale?.air_pulses == 48 and tap.sale?.remaining_ml() == 1_000
+  _ = tap.pulses(1, 10 * ms, edit now)
+  expect tap.sale?.remaining_ml() == 998
+}
+
 test "a race in a closing leaves no fewer due, even if a restored driver's settings give none" {
   record = closing_for_a_pause(has_raced: true).save()
   var tap = Dispenser.restore(Config { ..long_coast, coasting_pulses: 0 }, record.bytes, [])

@@ -153,6 +153,18 @@ test "a changed order is restored, and the next change takes the new overfill" {
   expect receipt.number == 1 and amounts(receipt) == (2_000, 2_200, 2_000)
 }
 
+test "a restored fill finishes at once if a change and the new overfill leave its can full" {
+  var before = pouring_a_liter(), now: Time = 0
+  _ = pulses(edit before, 200, edit now)
+  var tap = Dispenser.restore(no_overfill, before.save().bytes, [])
+  expect tap.change_order(400, 0) == :closed and tap.sale?.phase == :finished
+  expect tap.resume(0) fails :not_paused
+
+  receipt = tap.collect() else panic("the fill didn't finish")
+  expect amounts(receipt) == (400, 400, 400) and receipt.interruption == :power_cut
+  expect receipt.as_test_fill(400) is none
+}
+
 test "an order that the can already has, with its overfill, closes the valve at once" {
   var tap = pouring_a_liter(no_overfill), now: Time = 0
   _ = tap.change_order(2_000, now)
@@ -203,6 +215,17 @@ test "an order can be lowered to what's been counted into the can, and no furthe
   expect pulses_to_close(edit tap, edit now) == 1
   receipt = wait_for_receipt(edit tap, edit now)
   expect amounts(receipt) == (400, 402, 400) and receipt.interruption is none
+}
+
+test "once the count has passed the order, that same order is refused, but the count isn't" {
+  var tap = Dispenser(config, Curve.flat(2_000_000)), now: Time = 0
+  _ = tap.start(20_000, now)
+  _ = pulses(edit tap, 10_001, edit now)
+  expect_refusal(edit tap, now, :already_poured, ordered_ml: 20_000)
+
+  expect tap.change_order(20_002, now) == :open and pulses_to_close(edit tap, edit now) == 21
+  receipt = wait_for_receipt(edit tap, edit now)
+  expect amounts(receipt) == (20_002, 20_044, 20_002) and receipt.interruption is none
 }
 
 test "a paused fill can't be lowered below its count, before or after the valve has shut" {

@@ -1,7 +1,8 @@
 // Saving and restoring, as a kiosk sees them.
 import codec
 import fairmeasure {
-  Config, Curve, Dispenser, NoSoundRecord, Receipt, Record, Time, Valve, record_size,
+  Config, Curve, Dispenser, NoSoundRecord, Receipt, Record, TestFill, Time, Valve, calibrate,
+  record_size,
 }
 
 const ms = 1_000
@@ -58,6 +59,49 @@ test "a fill that the power cut waits to be resumed, and then gets what remained
   expect (receipt.number, receipt.delivered_ml, receipt.charged_ml) == (1, 1_002, 1_000)
   expect receipt.interruption == :power_cut
   expect (tap.totals.fills, tap.totals.interrupted_fills) == (1, 1)
+}
+
+test "a fill that's cut between its order and its overfill still gets the overfill" {
+  var before = idle(), now: Time = 0
+  _ = before.start(20_000, now)
+  _ = pulses(edit before, 10_005, edit now)
+  var tap = restored(before.save())
+  expect tap.sale?.phase == :paused(:power_cut) and tap.sale?.remaining_ml() == 0
+
+  now = 0
+  expect tap.resume(now) == :open and pulses(edit tap, 14, edit now) == :open
+  expect pulses(edit tap, 1, edit now) == :closed
+  _ = tap.tick(now + 3_000 * ms)
+  receipt = tap.collect() else panic("the fill didn't finish")
+  expect (receipt.delivered_ml, receipt.charged_ml) == (20_040, 20_000)
+  expect receipt.interruption == :power_cut
+}
+
+test "a restored fill bars a change of curve until its receipt is collected" {
+  var before = pouring_a_liter(), now: Time = 0
+  _ = pulses(edit before, 100, edit now)
+  var tap = restored(before.save())
+  curve = Curve.flat(3_000_000)
+  expect tap.set_curve(curve) fails :busy
+  _ = tap.cancel(0)
+  expect tap.set_curve(curve) fails :busy
+  expect tap.collect() is not none
+  expect tap.set_curve(curve) succeeds
+}
+
+// It has sold a liter, whose closing taught it a lead of 175 ms. Its last tick was at 8,010 ms.
+fn taught() -> Dispenser {
+  var tap = pouring_a_liter(), now: Time = 0
+  _ = pulses(edit tap, 521, edit now)
+  _ = tap.tick(8_010 * ms)
+  expect tap.collect() is not none and tap.lead_micros() == 175 * ms
+  tap
+}
+
+test "the lead comes back, even if the new closing time is shorter" {
+  var before = taught()
+  tap = restored(before.save(), Config { ..config, closing_micros: 100 * ms })
+  expect tap.lead_micros() == 175 * ms
 }
 
 // Records 1, 2 and 3, which have 800, 600 and 400 ml remaining.
@@ -197,6 +241,27 @@ test "a restored fill keeps its overfill, and the coasting pulses that were due"
 
   _ = tap.start(1_000, now + 3_000 * ms)
   expect tap.sale?.target == 1_100_000_000
+}
+
+// The checksum covers every figure, so this fails if any of them moves.
+test "a record of a lead, a curve, a leak and a fill has the checksum that it always had" {
+  var tap = taught(), now: Time = 9_000 * ms
+  tap.set_curve(calibrate([
+    TestFill { pulses: 1, micros: 10 * ms, measured_ml: 2 },
+    TestFill { pulses: 1, micros: 110 * ms, measured_ml: 3 },
+  ]))
+
+  _ = pulses(edit tap, 30, edit now)
+  now = 10_000 * ms
+  _ = tap.start(500, now)
+  _ = pulses(edit tap, 10, edit now)
+  now += 1 * ms
+  _ = tap.pulse(now)
+  _ = pulses(edit tap, 4, edit now)
+  _ = tap.pause(now)
+  expect now == 10_141 * ms and tap.sale?.remaining_ml() == 480
+  expect (tap.totals.leaked_ml(), tap.totals.is_leaking, tap.totals.leaks) == (60, false, 1)
+  expect tap.save().bytes[record_size - 6..] == [0x01, 0xce, 0x21, 0x8b, 0xbe, 0x01]
 }
 
 // The driver wrote this before orders could be changed, 200 pulses into an order of 1,000 ml.
