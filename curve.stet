@@ -77,11 +77,14 @@ pub fn Curve.pulse_volume(self, period: Period) -> PulseVolume {
   segment.from.volume + ((offset * segment.slope) >> slope_bits)
 }
 
+internal const figure_count = 2 * max_points
+internal type Figures = [Figure; figure_count]
+
 // What's saved of a curve: the period and the volume at which each segment starts.
-internal fn Curve.figures(self) -> [Figure; 2 * max_points] {
+internal fn Curve.figures(self) -> Figures {
   claim @has_figures(result)
 
-  var figures: [Figure; 2 * max_points] = [0; 2 * max_points]
+  var figures: Figures = [0; figure_count]
   for i, segment in @segments {
     figures[2 * i] = segment.from.period
     figures[2 * i + 1] = segment.from.volume
@@ -91,7 +94,7 @@ internal fn Curve.figures(self) -> [Figure; 2 * max_points] {
 }
 
 // Returns none unless the periods rise to a last point, which fills the slots that are left.
-internal fn restore(figures: [Figure; 2 * max_points]) -> Curve? {
+internal fn restore(figures: Figures) -> Curve? {
   claim every curve: Curve {
     if curve.has_figures(figures) { result == curve }
   }
@@ -131,7 +134,7 @@ spec fn Curve.is_in_segment(self, period: Int, index: Int) -> Bool {
   }
 }
 
-spec fn Curve.has_figures(self, figures: [Figure; 2 * max_points]) -> Bool {
+spec fn Curve.has_figures(self, figures: Figures) -> Bool {
   every i in 0..max_points {
     figures[2 * i] == @segments[i].from.period and figures[2 * i + 1] == @segments[i].from.volume
   }

@@ -508,10 +508,13 @@ test "a record with a right checksum is passed over if its figures break a rule"
     :number_zero => saved.number = 0
     :last_number => saved.number = Int.max_value()
     :endless_coasting => saved.coasting = 1 << 16
-    :charge_for_the_current_can => (saved.totals[10], saved.totals[12]) = (1, 1)
-    :can_beyond_the_books => saved.sale[2] += 1
-    :water_pulse_beyond_the_books => saved.sale[4] += 1
-    :air_pulse_beyond_the_books => saved.sale[5] += 1
+    :charge_for_the_current_can => {
+      saved.totals[Int(totals.Field.fills)] = 1
+      saved.totals[Int(totals.Field.charged_ml)] = 1
+    }
+    :can_beyond_the_books => saved.sale[Int(sale.Field.poured)] += 1
+    :water_pulse_beyond_the_books => saved.sale[Int(sale.Field.water_pulses)] += 1
+    :air_pulse_beyond_the_books => saved.sale[Int(sale.Field.air_pulses)] += 1
   }
 
   forged = record.encode(saved)
@@ -524,7 +527,8 @@ test "an old record whose order was lowered below its count still restores" {
   _ = tap.start(100, now)
   _ = tap.pulses(10, 10 * ms, edit now)
   var saved = Contents { ..tap.contents(), number: 1 }
-  (saved.sale[0], saved.sale[1]) = (1, 1_000_000)  // The order and its target.
+  saved.sale[Int(sale.Field.ordered_ml)] = 1
+  saved.sale[Int(sale.Field.target)] = 1_000_000
   tap = Dispenser.restore(tap.config, record.encode(saved).bytes, [])
   expect tap.collect() is some(Receipt { delivered_ml: 20, charged_ml: 1, .. })
 }

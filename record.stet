@@ -12,6 +12,10 @@
 part proofs/record
 
 import crc
+import ./curve
+import ./sale
+import ./shutoff
+import ./totals
 import ./units { Figure }
 
 // Kiosks keep records, so a change to the figures or their order needs a new version.
@@ -19,10 +23,10 @@ const version = 1
 
 const coasting_at = 8
 const shutoff_at = coasting_at + 8
-const curve_at = shutoff_at + 8 * 3
-const totals_at = curve_at + 8 * 16
-const sale_at = totals_at + 8 * 13
-const version_at = sale_at + 8 * 10
+const curve_at = shutoff_at + 8 * shutoff.figure_count
+const totals_at = curve_at + 8 * curve.figure_count
+const sale_at = totals_at + 8 * totals.figure_count
+const version_at = sale_at + 8 * sale.figure_count
 const checksum_at = version_at + 1
 pub const size = checksum_at + 5
 
@@ -35,10 +39,10 @@ pub data Record { bytes: [u8; size], number: Int, slot: Slot }
 pub data Contents {
   number: Figure,
   coasting: Figure,
-  shutoff: [Figure; 3],
-  curve: [Figure; 16],
-  totals: [Figure; 13],
-  sale: [Figure; 10],
+  shutoff: shutoff.Figures,
+  curve: curve.Figures,
+  totals: totals.Figures,
+  sale: sale.Figures,
 }
 
 pub fn encode(contents: Contents) -> Record {
@@ -74,10 +78,10 @@ pub fn decode(bytes: [u8]) -> Contents? {
   Contents {
     number: try Figure.of(bytes.load_le64(0)),
     coasting: try Figure.of(bytes.load_le64(coasting_at)),
-    shutoff: try load<3>(bytes, shutoff_at),
-    curve: try load<16>(bytes, curve_at),
-    totals: try load<13>(bytes, totals_at),
-    sale: try load<10>(bytes, sale_at),
+    shutoff: try load<shutoff.figure_count>(bytes, shutoff_at),
+    curve: try load<curve.figure_count>(bytes, curve_at),
+    totals: try load<totals.figure_count>(bytes, totals_at),
+    sale: try load<sale.figure_count>(bytes, sale_at),
   }
 }
 

@@ -1,4 +1,5 @@
 // One customer's fill, from the order to the receipt.
+import arrays
 import ./calibration { TestFill, are_far_apart }
 import ./config { Config }
 import ./units { Figure, Nanoliters, Order, Period, PulseVolume, Time, nanoliters_per_ml, plus }
@@ -266,47 +267,60 @@ internal fn Sale.receipt(self) -> Receipt? {
   }
 }
 
-// What's saved when there's no fill. A fill never gives these, since its order isn't 0.
-internal const no_figures: [Figure; 10] = [0; 10]
+// What's saved of a fill, in a record's order. Its times mean nothing on the next clock, and its
+// number is in the books.
+internal type Field =
+  | ordered_ml
+  | target
+  | poured
+  | doubtful
+  | water_pulses
+  | air_pulses
+  | flow_micros
+  | interruption
+  | is_stopped
+  | has_missed_pulses
 
-// What's saved of a fill. Its times mean nothing on the next clock, and its number is in the books.
-internal fn Sale.figures(self) -> [Figure; 10] {
-  reason = if @interruption is some(cause) { Int(cause) + 1 } else { 0 }
-  would_miss_pulses = @has_missed_pulses or @phase is :pouring | :closing(_)
-  [
-    @ordered_ml,
-    @target,
-    @poured,
-    @doubtful,
-    @water_pulses,
-    @air_pulses,
-    @flow_micros,
-    reason,
-    Int(@is_stopped()),
-    Int(would_miss_pulses),
-  ]
+internal const figure_count = Field.all.size
+internal type Figures = [Figure; figure_count]
+
+// What's saved when there's no fill. A fill never gives these, since its order isn't 0.
+internal const no_figures: Figures = [0; figure_count]
+
+internal fn Sale.figures(self) -> Figures { arrays.map(Field.all, field => @figure(field)) }
+
+fn Sale.figure(self, field: Field) -> Figure {
+  match field {
+    :ordered_ml => @ordered_ml
+    :target => @target
+    :poured => @poured
+    :doubtful => @doubtful
+    :water_pulses => @water_pulses
+    :air_pulses => @air_pulses
+    :flow_micros => @flow_micros
+    :interruption => if @interruption is some(reason) { Int(reason) + 1 } else { 0 }
+    :is_stopped => Int(@is_stopped())
+    :has_missed_pulses => Int(@has_missed_pulses or @phase is :pouring | :closing(_))
+  }
 }
 
+fn saved(figures: Figures, field: Field) -> Figure { figures[Int(field)] }
+
 // Brings a fill back with its valve already shut. Returns none if no fill has such figures.
-internal fn restore(number: Int, figures: [Figure; 10], config: Config) -> Sale? {
+internal fn restore(number: Int, figures: Figures, config: Config) -> Sale? {
   claim if result is some(fill) {
     fill.number == number and fill.phase is :paused(_) | :finished
   }
 
-  [
-    order,
-    target,
-    poured,
-    doubtful,
-    water_pulses,
-    air_pulses,
-    flow_micros,
-    reason,
-    stopped,
-    missed,
-  ] = figures
+  ordered_ml = try Order.of(saved(figures, :ordered_ml))
+  target = saved(figures, :target)
+  poured = saved(figures, :poured)
+  water_pulses = saved(figures, :water_pulses)
+  flow_micros = saved(figures, :flow_micros)
+  reason = saved(figures, :interruption)
+  stopped = saved(figures, :is_stopped)
+  missed = saved(figures, :has_missed_pulses)
 
-  ordered_ml = try Order.of(order)
   is_possible = target_for(ordered_ml, 0) <= target <= target_for(ordered_ml, u8.max_value())
     and units.could_measure(water_pulses, poured)
     and flow_micros <= i128(water_pulses) * units.max_period
@@ -324,9 +338,9 @@ internal fn restore(number: Int, figures: [Figure; 10], config: Config) -> Sale?
     interruption: if reason == 0 { none } else { try Interruption.all.get(reason - 1) },
     switched_at: 0,
     dry_since: 0,
-    doubtful,
+    doubtful: saved(figures, :doubtful),
     water_pulses,
-    air_pulses,
+    air_pulses: saved(figures, :air_pulses),
     flow_micros,
     has_missed_pulses: missed == 1,
   }

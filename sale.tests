@@ -185,20 +185,20 @@ test "a second power cut doesn't make a test fill of a can that missed pulses in
   expect sale.restored().restored().receipt() is some(receipt) and receipt.as_test_fill(10) is none
 }
 
-table Forgery             | at: Int | figure: Int {
-  no_order                | 0       | 0
-  target_under_the_order  | 1       | 9_999_999
-  overfill_of_no_setting  | 1       | 12_550_001
-  water_without_a_pulse   | 4       | 0
-  pulse_of_over_a_minute  | 6       | 60_000_001
-  unknown_reason          | 7       | 6
-  stopped_for_no_reason   | 8       | 1
-  neither_missed_nor_kept | 9       | 2
+table Forgery             | field: Field       | figure: Int {
+  no_order                | :ordered_ml        | 0
+  target_under_the_order  | :target            | 9_999_999
+  overfill_of_no_setting  | :target            | 12_550_001
+  water_without_a_pulse   | :water_pulses      | 0
+  pulse_of_over_a_minute  | :flow_micros       | 60_000_001
+  unknown_reason          | :interruption      | 6
+  stopped_for_no_reason   | :is_stopped        | 1
+  neither_missed_nor_kept | :has_missed_pulses | 2
 }
 
 test "figures that no fill gives are refused" {
   var figures = begun().figures()
   forgery = each(Forgery.all)
-  figures[forgery.at] = forgery.figure
+  figures[Int(forgery.field)] = forgery.figure
   expect restore(1, figures, kiosk) is none
 }

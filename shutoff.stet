@@ -102,13 +102,16 @@ fn Estimate.lead(self) -> Micros { u32(max(Int(@lag) - 2 * Int(@spread), 0)) }
 // Moves a running mean a quarter of the way to a new value.
 fn blend(mean: Micros, latest: Micros) -> Micros { u32((3 * Int(mean) + Int(latest)) / 4) }
 
+internal const figure_count = 3
+internal type Figures = [Figure; figure_count]
+
 // What's saved: whether anything has been learned of the valve, and what. The flow's pace and a
 // closing that's being measured don't outlast the power.
-internal fn Shutoff.figures(self) -> [Figure; 3] {
+internal fn Shutoff.figures(self) -> Figures {
   if @estimate is some(known) { [1, Int(known.lag), Int(known.spread)] } else { [0, 0, 0] }
 }
 
-internal fn restore(figures: [Figure; 3]) -> Shutoff? {
+internal fn restore(figures: Figures) -> Shutoff? {
   match figures {
     [0, 0, 0] => Shutoff()
     [1, lag, spread] => {

@@ -1,4 +1,5 @@
 // The kiosk's books, since the driver was new. They carry on when it's restored.
+import arrays
 import ./config { Config }
 import ./sale { Receipt, Sale }
 import ./units { Figure, Nanoliters, PulseVolume, could_measure, nanoliters_per_ml, plus }
@@ -105,41 +106,62 @@ internal fn Totals.can_cover(self, current: Sale?) -> Bool {
   fill.poured <= uncharged and fill.water_pulses <= @sale_pulses and fill.air_pulses <= @air_pulses
 }
 
-internal fn Totals.figures(self) -> [Figure; 13] {
-  [
-    @pulses,
-    @sale_pulses,
-    @air_pulses,
-    @leak_pulses,
-    @delivered,
-    @leaked,
-    @suspect,
-    Int(@is_leaking),
-    @leaks,
-    @lost_since_sale,
-    @fills,
-    @interrupted_fills,
-    @charged_ml,
-  ]
+// What's saved of the books, in a record's order.
+internal type Field =
+  | pulses
+  | sale_pulses
+  | air_pulses
+  | leak_pulses
+  | delivered
+  | leaked
+  | suspect
+  | is_leaking
+  | leaks
+  | lost_since_sale
+  | fills
+  | interrupted_fills
+  | charged_ml
+
+internal const figure_count = Field.all.size
+internal type Figures = [Figure; figure_count]
+
+internal fn Totals.figures(self) -> Figures { arrays.map(Field.all, field => @figure(field)) }
+
+fn Totals.figure(self, field: Field) -> Figure {
+  match field {
+    :pulses => @pulses
+    :sale_pulses => @sale_pulses
+    :air_pulses => @air_pulses
+    :leak_pulses => @leak_pulses
+    :delivered => @delivered
+    :leaked => @leaked
+    :suspect => @suspect
+    :is_leaking => Int(@is_leaking)
+    :leaks => @leaks
+    :lost_since_sale => @lost_since_sale
+    :fills => @fills
+    :interrupted_fills => @interrupted_fills
+    :charged_ml => @charged_ml
+  }
 }
 
+fn saved(figures: Figures, field: Field) -> Figure { figures[Int(field)] }
+
 // Returns none if the books don't balance. The alarm follows `config`, whose limit may be new.
-internal fn restore(figures: [Figure; 13], config: Config) -> Totals? {
-  [
-    pulses,
-    sale_pulses,
-    air_pulses,
-    leak_pulses,
-    delivered,
-    leaked,
-    suspect,
-    was_leaking,
-    leaks,
-    lost_since_sale,
-    fills,
-    interrupted_fills,
-    charged_ml,
-  ] = figures
+internal fn restore(figures: Figures, config: Config) -> Totals? {
+  pulses = saved(figures, :pulses)
+  sale_pulses = saved(figures, :sale_pulses)
+  air_pulses = saved(figures, :air_pulses)
+  leak_pulses = saved(figures, :leak_pulses)
+  delivered = saved(figures, :delivered)
+  leaked = saved(figures, :leaked)
+  suspect = saved(figures, :suspect)
+  was_leaking = saved(figures, :is_leaking)
+  leaks = saved(figures, :leaks)
+  lost_since_sale = saved(figures, :lost_since_sale)
+  fills = saved(figures, :fills)
+  interrupted_fills = saved(figures, :interrupted_fills)
+  charged_ml = saved(figures, :charged_ml)
 
   is_balanced = pulses == i128(sale_pulses) + air_pulses + leak_pulses
     and could_measure(sale_pulses, delivered)

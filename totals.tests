@@ -23,24 +23,24 @@ test "the restored alarm is on only past the new limit, and counts each time tha
     is some(Totals { is_leaking: true, leaks: 2, .. })
 }
 
-table Forgery              | at: Int | figure: Int {
-  pulse_in_no_account      | 0       | 8
-  pulse_in_two_accounts    | 2       | 5
-  accounts_overflow        | 2       | Int.max_value()
-  pulse_of_nothing         | 4       | 0
-  leak_beyond_its_pulses   | 5       | 20_000_000_001
-  alarm_neither_on_nor_off | 7       | 2
-  alarm_that_never_came_on | 8       | 0
-  no_room_for_an_alarm     | 8       | Int.max_value()
-  loss_that_never_leaked   | 9       | 60_000_001
-  no_room_for_a_fill       | 10      | Int.max_value()
-  interruption_of_no_fill  | 11      | 1
-  charge_for_no_fill       | 12      | 1
+table Forgery              | field: Field       | figure: Int {
+  pulse_in_no_account      | :pulses            | 8
+  pulse_in_two_accounts    | :air_pulses        | 5
+  accounts_overflow        | :air_pulses        | Int.max_value()
+  pulse_of_nothing         | :delivered         | 0
+  leak_beyond_its_pulses   | :leaked            | 20_000_000_001
+  alarm_neither_on_nor_off | :is_leaking        | 2
+  alarm_that_never_came_on | :leaks             | 0
+  no_room_for_an_alarm     | :leaks             | Int.max_value()
+  loss_that_never_leaked   | :lost_since_sale   | 60_000_001
+  no_room_for_a_fill       | :fills             | Int.max_value()
+  interruption_of_no_fill  | :interrupted_fills | 1
+  charge_for_no_fill       | :charged_ml        | 1
 }
 
 test "books that break a rule are refused" {
   var figures = leaking().figures()
   forgery = each(Forgery.all)
-  figures[forgery.at] = forgery.figure
+  figures[Int(forgery.field)] = forgery.figure
   expect restore(figures, kiosk) is none
 }
