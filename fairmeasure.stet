@@ -184,34 +184,44 @@ pub fn Dispenser.pulse(edit self, at: Time) -> Valve {
       and @sale?.doubtful == (old @sale)?.doubtful
   }
 
-  (previous_period, coasting_due) = (@meter.last_period, @meter.coasting)
-  reading = @meter.read(at, @config)
-  match reading {
-    :racing | :coasting(_) => {
-      @totals.add_pulse(:air, @config)
-      if edit @sale is some(fill) and fill.is_receiving(at, @config) {
-        // A closing valve slows air to the pace of water, for longer than the coasting would last.
-        if fill.is_closing(at, @config) { @meter.keep_coasting(coasting_due) }
-        fill.add_air()
-        if reading is :coasting(period) { fill.add_doubt(@curve.pulse_volume(period), at, @config) }
-      } else if reading is :coasting(period) {
-        @totals.add_suspect(@curve.pulse_volume(period), @config)
-      }
-
-      @shutoff.drop_trial()
-    }
-    :water(period) => {
-      volume = water_volume(@curve, period, previous_period)
-      if edit @sale is some(fill) and fill.is_receiving(at, @config) {
+  if edit @sale is some(fill) and fill.is_receiving(at, @config) {
+    // The flow reaches the can, so water is sold, and a coasting pulse is doubtful.
+    match @meter.read(at, @config, is_closing: fill.phase is :closing(_)) {
+      :water(period, previous) => {
+        volume = water_volume(@curve, period, previous)
         @totals.add_pulse(:sale(volume), @config)
         pour(edit fill, edit @shutoff, period, volume, at)
-      } else {
-        @totals.add_pulse(:leakage(volume), @config)
       }
+      :coasting(period) => {
+        fill.add_air()
+        fill.add_doubt(@curve.pulse_volume(period), at, @config)
+        book_air(edit @totals, edit @shutoff, @config)
+      }
+      :racing => {
+        fill.add_air()
+        book_air(edit @totals, edit @shutoff, @config)
+      }
+    }
+  } else {
+    // The valve should be shut, so water is leakage, and a coasting pulse is suspect.
+    match @meter.read(at, @config, is_closing: false) {
+      :water(period, previous) =>
+        @totals.add_pulse(:leakage(water_volume(@curve, period, previous)), @config)
+      :coasting(period) => {
+        @totals.add_suspect(@curve.pulse_volume(period), @config)
+        book_air(edit @totals, edit @shutoff, @config)
+      }
+      :racing => book_air(edit @totals, edit @shutoff, @config)
     }
   }
 
   @tick(at)
+}
+
+// Books a pulse as air, which also spoils any closing that's being measured.
+fn book_air(edit totals: Totals, edit shutoff: Shutoff, config: Config) {
+  totals.add_pulse(:air, config)
+  shutoff.drop_trial()
 }
 
 // A period that more than doubles is likelier to span a stop in the flow than a trickle, whose

@@ -6,7 +6,8 @@ import ./config { Config }
 import ./units { Period, Time, max_period }
 
 // Racing and coasting are both air, though a coasting pulse is slow enough to have been water.
-pub type Reading = racing | coasting(Period) | water(Period)
+// Water also has the period of the pulse before it, which may limit its worth.
+pub type Reading = racing | coasting(Period) | water(period: Period, previous: Period)
 
 pub type Meter {
   pub readonly last_pulse_at: Time? = none,
@@ -18,31 +19,34 @@ pub type Meter {
 
 pub fn Meter.new(coasting: u16 = 0) -> Meter { Meter { coasting } }
 
-pub fn Meter.read(edit self, at: Time, config: Config) -> Reading {
+// A race makes `coasting_pulses` due, and any other pulse uses one up. But no pulse leaves fewer
+// due while a fill's valve is closing, since that slows air to the pace of water for longer than
+// the coasting would last.
+pub fn Meter.read(edit self, at: Time, config: Config, is_closing: Bool) -> Reading {
   spec races = (old @last_pulse_at) is some(last) and at - last < config.racing_period
+  spec usually_due = if races { config.coasting_pulses } else { max(old @coasting - 1, 0) }
 
-  claim (result is not :water(_)) == (races or old @coasting > 0)
+  claim (result is not :water(_, _)) == (races or old @coasting > 0)
   claim (result is :racing) == races
-  claim @coasting == if races { config.coasting_pulses } else { max(old @coasting - 1, 0) }
+  claim @coasting == if is_closing { max(usually_due, old @coasting) } else { usually_due }
   claim @last_pulse_at == at
 
   // A time that's out of order makes this 0, so it counts as air and isn't charged for.
   period = if @last_pulse_at is some(last) { (at - last).clamp(0, max_period) } else { max_period }
+  previous = @last_period
   @last_pulse_at = at
   @last_period = period
 
   if period < config.racing_period {
-    @coasting = config.coasting_pulses
+    // More may be due than the settings give, if the driver was restored with new ones.
+    @coasting = max(config.coasting_pulses, if is_closing { @coasting } else { 0 })
     return :racing
   }
 
   if @coasting > 0 {
-    @coasting -= 1
+    if not is_closing { @coasting -= 1 }
     return :coasting(period)
   }
 
-  :water(period)
+  :water(period, previous)
 }
-
-// Leaves at least so many coasting pulses due.
-pub fn Meter.keep_coasting(edit self, due: u16) { @coasting = max(@coasting, due) }

@@ -1,11 +1,13 @@
 const kiosk = Config { racing_period: 3_000, closing_micros: 1, coasting_pulses: 2 }
 
 // Reads a first pulse, and then one after each gap. Water is shown as w, and air as a.
-fn classify(gaps: [Int]) -> Text {
+// The valve is closing for the first `closing_pulses` of them.
+fn classify(gaps: [Int], closing_pulses: Int = 0) -> Text {
   var meter = Meter(), at = 1_000_000, shown = ""
-  for gap in [0] + gaps {
+  for index, gap in [0] + gaps {
     at += gap
-    shown.add(if meter.read(at, kiosk) is :water(_) { "w" } else { "a" })
+    reading = meter.read(at, kiosk, is_closing: index < closing_pulses)
+    shown.add(if reading is :water(_, _) { "w" } else { "a" })
   }
 
   shown
@@ -31,9 +33,13 @@ test "a repeated or earlier time is air, and the meter recovers" {
   expect classify([9_000, each(0, -500_000), 9_000, 9_000, 9_000]) == "wwaaaw"
 }
 
-test "water comes with its period, which is the longest one after a rest" {
+test "the coasting waits until a closing is over" {
+  expect classify([900, 5_000, 5_000, 5_000, 5_000, 5_000, 5_000], closing_pulses: 5) == "waaaaaaw"
+}
+
+test "water comes with its period, which is the longest one after a rest, and the one before" {
   var meter = Meter()
-  expect meter.read(0, kiosk) == :water(max_period)
-  expect meter.read(8_000, kiosk) == :water(8_000)
-  expect meter.read(Int.max_value(), kiosk) == :water(max_period)
+  expect meter.read(0, kiosk, is_closing: false) == :water(max_period, max_period)
+  expect meter.read(8_000, kiosk, is_closing: false) == :water(8_000, max_period)
+  expect meter.read(Int.max_value(), kiosk, is_closing: false) == :water(max_period, 8_000)
 }

@@ -127,12 +127,7 @@ internal fn Sale.is_receiving(self, at: Time, config: Config) -> Bool {
   claim result
     == (@phase is :pouring or (@phase is :closing(_) and at < @switched_at + config.closing_micros))
 
-  @phase is :pouring or @is_closing(at, config)
-}
-
-// Whether the valve has been told to close, and hasn't yet had its time.
-internal fn Sale.is_closing(self, at: Time, config: Config) -> Bool {
-  @phase is :closing(_) and at - @switched_at < config.closing_micros
+  @phase is :pouring or (@phase is :closing(_) and at - @switched_at < config.closing_micros)
 }
 
 // Adds a pulse to the can. The valve closes at the target, or if `is_enough` predicts that it will
