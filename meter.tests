@@ -1,4 +1,4 @@
-const kiosk = Config { racing_period: 3_000, closing_micros: 1, coasting_pulses: 2 }
+const settings = Config { racing_period: 3_000, closing_micros: 1, coasting_pulses: 2 }
 
 // Reads a first pulse, and then one after each gap. Water is shown as w, and air as a.
 // The valve is closing for the first `closing_pulses` of them.
@@ -6,7 +6,7 @@ fn classify(gaps: [Int], closing_pulses: Int = 0) -> Text {
   var meter = Meter(), at = 1_000_000, shown = ""
   for index, gap in [0] + gaps {
     at += gap
-    reading = meter.read(at, kiosk, is_closing: index < closing_pulses)
+    reading = meter.read(at, settings, is_closing: index < closing_pulses)
     shown.add(if reading is :water(_, _) { "w" } else { "a" })
   }
 
@@ -39,7 +39,7 @@ test "the coasting waits until a closing is over" {
 
 test "water comes with its period, which is the longest one after a rest, and the one before" {
   var meter = Meter()
-  expect meter.read(0, kiosk, is_closing: false) == :water(max_period, max_period)
-  expect meter.read(8_000, kiosk, is_closing: false) == :water(8_000, max_period)
-  expect meter.read(Int.max_value(), kiosk, is_closing: false) == :water(max_period, 8_000)
+  expect meter.read(0, settings, is_closing: false) == :water(max_period, max_period)
+  expect meter.read(8_000, settings, is_closing: false) == :water(8_000, max_period)
+  expect meter.read(Int.max_value(), settings, is_closing: false) == :water(max_period, 8_000)
 }

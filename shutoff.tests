@@ -1,4 +1,4 @@
-const kiosk = Config { racing_period: 3_000, coasting_pulses: 0, closing_micros: 1_000_000 }
+const settings = Config { racing_period: 3_000, coasting_pulses: 0, closing_micros: 1_000_000 }
 const pulse = 2_000_000
 const long_open = 60_000_000
 
@@ -8,7 +8,7 @@ fn Shutoff.close(edit self, pulses: Int, open_micros: Int = long_open, is_distur
   @begin_trial(pulse, open_micros, 0)
   for n in 1..=pulses { @observe(10_000, pulse, n * 10_000) }
   if is_disturbed { @drop_trial() }
-  @advance(kiosk.closing_micros, kiosk)
+  @advance(settings.closing_micros, settings)
 }
 
 // Its lag is 320 ms, and its lead is an eighth less.
@@ -67,7 +67,7 @@ test "a surge that makes the lag seem longer than a closing can be teaches nothi
   var shutoff = taught_once()
   shutoff.begin_trial(pulse, long_open, 0)
   for n in 1..=101 { shutoff.observe(4_000, pulse, n * 4_000) }
-  shutoff.advance(kiosk.closing_micros, kiosk)
+  shutoff.advance(settings.closing_micros, settings)
   expect shutoff.lead == 280_000
 }
 
@@ -85,8 +85,8 @@ test "a closing that was being measured when it was saved teaches nothing" {
   var saved = taught_once()
   saved.begin_trial(pulse, long_open, 0)
   var restored = restore(saved.figures()) else panic("its figures were refused")
-  saved.advance(kiosk.closing_micros, kiosk)
-  restored.advance(kiosk.closing_micros, kiosk)
+  saved.advance(settings.closing_micros, settings)
+  restored.advance(settings.closing_micros, settings)
   expect restored.lead == 280_000 and saved.lead < 280_000
 }
 

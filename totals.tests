@@ -1,25 +1,25 @@
-const kiosk = Config { racing_period: 3_000, coasting_pulses: 48, closing_micros: 3_000_000 }
+import ./tests/helpers { usual }
 
 // 3 ml were sold, and then 40 leaked and 20 were suspect, so the alarm is on.
 fn leaking() -> Totals {
   var totals = empty()
-  totals.add_pulse(:sale(3_000_000), kiosk)
-  for _ in 0..2 { totals.add_pulse(:leakage(20_000_000), kiosk) }
-  for _ in 0..4 { totals.add_pulse(:air, kiosk) }
-  totals.add_suspect(20_000_000, kiosk)
+  totals.add_pulse(:sale(3_000_000), usual)
+  for _ in 0..2 { totals.add_pulse(:leakage(20_000_000), usual) }
+  for _ in 0..4 { totals.add_pulse(:air, usual) }
+  totals.add_suspect(20_000_000, usual)
   totals
 }
 
 test "the books come back exactly from their figures" {
   totals = Totals { ..leaking(), fills: 9, interrupted_fills: 8, charged_ml: 3 }
-  expect restore(totals.figures(), kiosk) == totals
+  expect restore(totals.figures(), usual) == totals
 }
 
 test "the restored alarm is on only past the new limit, and counts each time that it comes on" {
-  quiet = restore(leaking().figures(), Config { ..kiosk, leak_alarm_ml: 60 })
+  quiet = restore(leaking().figures(), Config { ..usual, leak_alarm_ml: 60 })
     else panic("its figures were refused")
   expect not quiet.is_leaking and quiet.leaks == 1
-  expect restore(quiet.figures(), Config { ..kiosk, leak_alarm_ml: 59 })
+  expect restore(quiet.figures(), Config { ..usual, leak_alarm_ml: 59 })
     is some(Totals { is_leaking: true, leaks: 2, .. })
 }
 
@@ -42,5 +42,5 @@ test "books that break a rule are refused" {
   var figures = leaking().figures()
   forgery = each(Forgery.all)
   figures[Int(forgery.field)] = forgery.figure
-  expect restore(figures, kiosk) is none
+  expect restore(figures, usual) is none
 }

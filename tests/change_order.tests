@@ -1,39 +1,15 @@
 // Changing the order during a fill, as a kiosk sees it.
 import fairmeasure { Config, Curve, Dispenser, Order, Receipt, Refusal, Time, Valve }
-
-const ms = 1_000
-const config = Config { racing_period: 3 * ms, coasting_pulses: 48, closing_micros: 3_000 * ms }
+import ./helpers { idle, ms, pouring_a_liter, pulses, usual, wait_for_valve }
 
 // With these, an order that's lowered to the can's count leaves it full.
-const no_overfill = Config { ..config, overfill_per_mille: 0 }
-
-// Each pulse is 2 ml.
-fn pouring_a_liter(settings: Config = config) -> Dispenser {
-  var tap = Dispenser(settings, Curve.flat(2_000_000))
-  _ = tap.start(1_000, 0)
-  tap
-}
-
-// Sends pulses 10 ms apart, moving the clock on, and returns the answer to the last.
-fn pulses(edit tap: Dispenser, count: Int, edit now: Time) -> Valve {
-  for _ in 0..count {
-    now += 10 * ms
-    _ = tap.pulse(now)
-  }
-
-  tap.valve()
-}
+const no_overfill = Config { ..usual, overfill_per_mille: 0 }
 
 // Returns how many more pulses it takes to close the valve.
 fn pulses_to_close(edit tap: Dispenser, edit now: Time) -> Int {
   before = tap.totals.pulses
   while tap.valve() is :open { _ = pulses(edit tap, 1, edit now) }
   tap.totals.pulses - before
-}
-
-fn wait_for_valve(edit tap: Dispenser, edit now: Time) -> Valve {
-  now += config.closing_micros
-  tap.tick(now)
 }
 
 fn wait_for_receipt(edit tap: Dispenser, edit now: Time) -> Receipt {
@@ -97,7 +73,7 @@ test "a paused fill stays paused, and resumes with the rest of its new order" {
 }
 
 test "a change is refused with no fill" {
-  var tap = Dispenser(config, Curve.flat(2_000_000))
+  var tap = idle()
   expect_refusal(edit tap, 0, :no_fill)
 }
 
@@ -130,7 +106,7 @@ test "a change doesn't renew the dry time" {
 }
 
 test "a change doesn't renew the allowance" {
-  var tap = pouring_a_liter(Config { ..config, doubtful_allowance_ml: 10 }), now: Time = 11 * ms
+  var tap = pouring_a_liter(Config { ..usual, doubtful_allowance_ml: 10 }), now: Time = 11 * ms
   _ = tap.pulse(10 * ms)
   _ = tap.pulse(now)
   _ = pulses(edit tap, 5, edit now)
@@ -142,7 +118,7 @@ test "a changed order is restored, and the next change takes the new overfill" {
   var before = pouring_a_liter(), now: Time = 0
   _ = pulses(edit before, 200, edit now)
   _ = before.change_order(1_500, now)
-  var tap = Dispenser.restore(Config { ..config, overfill_per_mille: 100 }, before.save().bytes, [])
+  var tap = Dispenser.restore(Config { ..usual, overfill_per_mille: 100 }, before.save().bytes, [])
   expect tap.sale?.phase == :paused(:power_cut) and tap.sale?.remaining_ml() == 1_100
 
   now = 0
@@ -218,7 +194,7 @@ test "an order can be lowered to what's been counted into the can, and no furthe
 }
 
 test "once the count has passed the order, that same order is refused, but the count isn't" {
-  var tap = Dispenser(config, Curve.flat(2_000_000)), now: Time = 0
+  var tap = idle(), now: Time = 0
   _ = tap.start(20_000, now)
   _ = pulses(edit tap, 10_001, edit now)
   expect_refusal(edit tap, now, :already_poured, ordered_ml: 20_000)
@@ -246,7 +222,7 @@ test "a fill that's full or canceled refuses an order below its count for that r
 }
 
 test "only whole milliliters bar a lower order, and the fraction may be its overfill" {
-  var tap = Dispenser(config, Curve.flat(2_999_999))
+  var tap = Dispenser(usual, Curve.flat(2_999_999))
   _ = tap.start(1_000, 0)
   _ = tap.pulse(10 * ms)
   expect_refusal(edit tap, 10 * ms, :already_poured, ordered_ml: 1)

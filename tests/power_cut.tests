@@ -4,33 +4,12 @@ import fairmeasure {
   Config, Curve, Dispenser, NoSoundRecord, Receipt, Record, TestFill, Time, Valve, calibrate,
   record_size,
 }
+import ./helpers { idle, ms, pouring_a_liter, pulses, race_then, usual }
 
-const ms = 1_000
-const config = Config { racing_period: 3 * ms, coasting_pulses: 48, closing_micros: 3_000 * ms }
-
-// Each pulse is 2 ml.
-fn idle() -> Dispenser { Dispenser(config, Curve.flat(2_000_000)) }
-
-fn pouring_a_liter() -> Dispenser {
-  var tap = idle()
-  _ = tap.start(1_000, 0)
-  tap
-}
-
-// Sends pulses 10 ms apart, moving the clock on, and returns the answer to the last.
-fn pulses(edit tap: Dispenser, count: Int, edit now: Time) -> Valve {
-  for _ in 0..count {
-    now += 10 * ms
-    _ = tap.pulse(now)
-  }
-
-  tap.valve()
-}
-
-fn restored(record: Record, settings: Config = config) -> Dispenser {
+fn restored(record: Record, config: Config = usual) -> Dispenser {
   match record.slot {
-    :first => Dispenser.restore(settings, record.bytes, [])
-    :second => Dispenser.restore(settings, [], record.bytes)
+    :first => Dispenser.restore(config, record.bytes, [])
+    :second => Dispenser.restore(config, [], record.bytes)
   }
 }
 
@@ -100,7 +79,7 @@ fn taught() -> Dispenser {
 
 test "the lead comes back, even if the new closing time is shorter" {
   var before = taught()
-  tap = restored(before.save(), Config { ..config, closing_micros: 100 * ms })
+  tap = restored(before.save(), Config { ..usual, closing_micros: 100 * ms })
   expect tap.lead_micros() == 175 * ms
 }
 
@@ -116,7 +95,7 @@ fn three_records() -> (Record, Record, Record) {
 }
 
 fn remaining_ml(first: [u8], second: [u8]) -> Int? {
-  Dispenser.restore(config, first, second).sale?.remaining_ml()
+  Dispenser.restore(usual, first, second).sale?.remaining_ml()
 }
 
 test "the record with the higher number is used, or the first on a tie" {
@@ -141,7 +120,7 @@ test "a damaged record gives way to the one before, and its number and slot are 
       :lengthened => slot.insert(at + 1, three.bytes[at])
     }
 
-    var tap = Dispenser.restore(config, slot, two.bytes)
+    var tap = Dispenser.restore(usual, slot, two.bytes)
     expect tap.sale?.remaining_ml() == 600
     expect tap.save() is Record { number: 3, slot: :first, .. }
   }
@@ -157,7 +136,7 @@ test "a write that stops at any byte loses only that record" {
 
 test "restoring fails if both slots are blank" {
   blank = List.filled(each(0, record_size, 512), each(u8(0), u8(255)))
-  expect Dispenser.restore(config, blank, blank) fails NoSoundRecord {}
+  expect Dispenser.restore(usual, blank, blank) fails NoSoundRecord {}
 }
 
 test "a can that was full as the valve closed has its receipt, but makes no test fill" {
@@ -218,8 +197,8 @@ test "the leak alarm goes on counting, and follows a new limit at once" {
 
   ringing = tap.save()
   expect alarm(restored(ringing)) == (true, 1)
-  expect alarm(restored(ringing, Config { ..config, leak_alarm_ml: 100 })) == (false, 1)
-  expect alarm(restored(quiet, Config { ..config, leak_alarm_ml: 30 })) == (true, 1)
+  expect alarm(restored(ringing, Config { ..usual, leak_alarm_ml: 100 })) == (false, 1)
+  expect alarm(restored(quiet, Config { ..usual, leak_alarm_ml: 30 })) == (true, 1)
 }
 
 test "a restored fill keeps its overfill, and the coasting pulses that were due" {
@@ -227,7 +206,7 @@ test "a restored fill keeps its overfill, and the coasting pulses that were due"
   _ = before.pulse(10 * ms)
   _ = before.pulse(now)
   _ = pulses(edit before, 8, edit now)
-  var tap = restored(before.save(), Config { ..config, overfill_per_mille: 100 })
+  var tap = restored(before.save(), Config { ..usual, overfill_per_mille: 100 })
 
   now = 0
   _ = tap.resume(now)
@@ -255,9 +234,7 @@ test "a record of a lead, a curve, a leak and a fill has the checksum that it al
   now = 10_000 * ms
   _ = tap.start(500, now)
   _ = pulses(edit tap, 10, edit now)
-  now += 1 * ms
-  _ = tap.pulse(now)
-  _ = pulses(edit tap, 4, edit now)
+  _ = race_then(edit tap, 4, edit now)
   _ = tap.pause(now)
   expect now == 10_141 * ms and tap.sale?.remaining_ml() == 480
   expect (tap.totals.leaked_ml(), tap.totals.is_leaking, tap.totals.leaks) == (60, false, 1)
@@ -279,7 +256,7 @@ const earlier_record = """
 
 test "a record that an earlier version of the driver saved still restores" {
   bytes = codec.from_hex(earlier_record.replace("\n", "")) else panic("that isn't hex")
-  tap = Dispenser.restore(config, bytes, [])
+  tap = Dispenser.restore(usual, bytes, [])
   expect tap.sale?.phase == :paused(:power_cut) and tap.sale?.remaining_ml() == 600
   expect tap.sale?.target == 1_002_000_000 and tap.totals.pulses == 200
 }
