@@ -72,33 +72,6 @@ test "a paused fill stays paused, and resumes with the rest of its new order" {
   expect amounts(receipt) == (600, 602, 600) and receipt.interruption == :requested
 }
 
-test "a change is refused with no fill" {
-  var tap = idle()
-  expect_refusal(edit tap, 0, :no_fill)
-}
-
-test "a change is refused once the can is full" {
-  var tap = pouring_a_liter(), now: Time = 0
-  _ = pulses(edit tap, 501, edit now)
-  expect_refusal(edit tap, now, :already_full)
-  expect wait_for_valve(edit tap, edit now) == :closed and now == 8_010 * ms
-  expect_refusal(edit tap, now, :already_full)
-  expect tap.collect().map(amounts) == (1_000, 1_002, 1_000)
-}
-
-test "a change is refused once the fill is canceled, even if its can then fills up" {
-  (before, after, charged_ml) = each((100, 0, 200), (500, 5, 1_000))
-  var tap = pouring_a_liter(), now: Time = 0
-  _ = pulses(edit tap, before, edit now)
-  _ = tap.cancel(now)
-  _ = pulses(edit tap, after, edit now)
-  expect_refusal(edit tap, now, :already_canceled)
-
-  receipt = wait_for_receipt(edit tap, edit now)
-  expect (receipt.ordered_ml, receipt.charged_ml) == (1_000, charged_ml)
-  expect receipt.interruption == :canceled
-}
-
 test "a change doesn't renew the dry time" {
   var tap = pouring_a_liter()
   expect tap.change_order(2_000, 9_000 * ms) == :open and tap.tick(10_000 * ms) == :closed
@@ -112,33 +85,6 @@ test "a change doesn't renew the allowance" {
   _ = pulses(edit tap, 5, edit now)
   expect tap.change_order(2_000, now) == :open
   expect pulses(edit tap, 1, edit now) == :closed and tap.sale?.phase == :closing(:air)
-}
-
-test "a changed order is restored, and the next change takes the new overfill" {
-  var before = pouring_a_liter(), now: Time = 0
-  _ = pulses(edit before, 200, edit now)
-  _ = before.change_order(1_500, now)
-  var tap = Dispenser.restore(Config { ..usual, overfill_per_mille: 100 }, before.save().bytes, [])
-  expect tap.sale?.phase == :paused(:power_cut) and tap.sale?.remaining_ml() == 1_100
-
-  now = 0
-  expect tap.change_order(2_000, now) == :closed
-  expect tap.sale?.phase == :paused(:power_cut) and tap.sale?.remaining_ml() == 1_600
-  expect tap.resume(now) == :open and pulses_to_close(edit tap, edit now) == 900
-  receipt = wait_for_receipt(edit tap, edit now)
-  expect receipt.number == 1 and amounts(receipt) == (2_000, 2_200, 2_000)
-}
-
-test "a restored fill finishes at once if a change and the new overfill leave its can full" {
-  var before = pouring_a_liter(), now: Time = 0
-  _ = pulses(edit before, 200, edit now)
-  var tap = Dispenser.restore(no_overfill, before.save().bytes, [])
-  expect tap.change_order(400, 0) == :closed and tap.sale?.phase == :finished
-  expect tap.resume(0) fails :not_paused
-
-  receipt = tap.collect() else panic("the fill didn't finish")
-  expect amounts(receipt) == (400, 400, 400) and receipt.interruption == :power_cut
-  expect receipt.as_test_fill(400) is none
 }
 
 test "an order that the can already has, with its overfill, closes the valve at once" {
@@ -213,14 +159,6 @@ test "a paused fill can't be lowered below its count, before or after the valve 
   expect_refusal(edit tap, now, :already_poured, ordered_ml: 1)
 }
 
-test "a fill that's full or canceled refuses an order below its count for that reason" {
-  (count, refusal) = each((501, Refusal.already_full), (100, Refusal.already_canceled))
-  var tap = pouring_a_liter(), now: Time = 0
-  _ = pulses(edit tap, count, edit now)
-  if refusal is :already_canceled { _ = tap.cancel(now) }
-  expect_refusal(edit tap, now, refusal, ordered_ml: 1)
-}
-
 test "only whole milliliters bar a lower order, and the fraction may be its overfill" {
   var tap = Dispenser(usual, Curve.flat(2_999_999))
   _ = tap.start(1_000, 0)
@@ -237,4 +175,66 @@ test "a paused fill that's lowered to its count stays paused, until it's cancele
   expect tap.change_order(200, now) == :closed and tap.sale?.phase == :paused(:requested)
   _ = tap.cancel(now)
   expect tap.collect().map(amounts) == (200, 200, 200)
+}
+
+test "a change is refused with no fill" {
+  var tap = idle()
+  expect_refusal(edit tap, 0, :no_fill)
+}
+
+test "a change is refused once the can is full" {
+  var tap = pouring_a_liter(), now: Time = 0
+  _ = pulses(edit tap, 501, edit now)
+  expect_refusal(edit tap, now, :already_full)
+  expect wait_for_valve(edit tap, edit now) == :closed and now == 8_010 * ms
+  expect_refusal(edit tap, now, :already_full)
+  expect tap.collect().map(amounts) == (1_000, 1_002, 1_000)
+}
+
+test "a change is refused once the fill is canceled, even if its can then fills up" {
+  (before, after, charged_ml) = each((100, 0, 200), (500, 5, 1_000))
+  var tap = pouring_a_liter(), now: Time = 0
+  _ = pulses(edit tap, before, edit now)
+  _ = tap.cancel(now)
+  _ = pulses(edit tap, after, edit now)
+  expect_refusal(edit tap, now, :already_canceled)
+
+  receipt = wait_for_receipt(edit tap, edit now)
+  expect (receipt.ordered_ml, receipt.charged_ml) == (1_000, charged_ml)
+  expect receipt.interruption == :canceled
+}
+
+test "a fill that's full or canceled refuses an order below its count for that reason" {
+  (count, refusal) = each((501, Refusal.already_full), (100, Refusal.already_canceled))
+  var tap = pouring_a_liter(), now: Time = 0
+  _ = pulses(edit tap, count, edit now)
+  if refusal is :already_canceled { _ = tap.cancel(now) }
+  expect_refusal(edit tap, now, refusal, ordered_ml: 1)
+}
+
+test "a changed order is restored, and the next change takes the new overfill" {
+  var before = pouring_a_liter(), now: Time = 0
+  _ = pulses(edit before, 200, edit now)
+  _ = before.change_order(1_500, now)
+  var tap = Dispenser.restore(Config { ..usual, overfill_per_mille: 100 }, before.save().bytes, [])
+  expect tap.sale?.phase == :paused(:power_cut) and tap.sale?.remaining_ml() == 1_100
+
+  now = 0
+  expect tap.change_order(2_000, now) == :closed
+  expect tap.sale?.phase == :paused(:power_cut) and tap.sale?.remaining_ml() == 1_600
+  expect tap.resume(now) == :open and pulses_to_close(edit tap, edit now) == 900
+  receipt = wait_for_receipt(edit tap, edit now)
+  expect receipt.number == 1 and amounts(receipt) == (2_000, 2_200, 2_000)
+}
+
+test "a restored fill finishes at once if a change and the new overfill leave its can full" {
+  var before = pouring_a_liter(), now: Time = 0
+  _ = pulses(edit before, 200, edit now)
+  var tap = Dispenser.restore(no_overfill, before.save().bytes, [])
+  expect tap.change_order(400, 0) == :closed and tap.sale?.phase == :finished
+  expect tap.resume(0) fails :not_paused
+
+  receipt = tap.collect() else panic("the fill didn't finish")
+  expect amounts(receipt) == (400, 400, 400) and receipt.interruption == :power_cut
+  expect receipt.as_test_fill(400) is none
 }

@@ -1,35 +1,68 @@
-// Saving and restoring, as a kiosk sees them.
+// Saving and restoring: first what comes back after a cut, and then which records are sound.
 import codec
-import fairmeasure {
+import ../fairmeasure {
   Config, Curve, Dispenser, NoSoundRecord, Receipt, Record, TestFill, Time, Valve, calibrate,
   record_size,
 }
-import ./helpers { idle, ms, pouring_a_liter, pulses, race_then, usual }
+import ../record { Contents }
+import ../sale
+import ../totals
+import ./helpers { idle, ms, pouring_a_liter, pulses, race_then, simple, usual, wait_for_valve }
 
-fn restored(record: Record, config: Config = usual) -> Dispenser {
-  match record.slot {
-    :first => Dispenser.restore(config, record.bytes, [])
-    :second => Dispenser.restore(config, [], record.bytes)
+fn restored(saved: Record, config: Config = usual) -> Dispenser {
+  match saved.slot {
+    :first => Dispenser.restore(config, saved.bytes, [])
+    :second => Dispenser.restore(config, [], saved.bytes)
   }
+}
+
+// It has sold a liter, whose closing taught it a lead of 175 ms. Its last tick was at 8,010 ms.
+fn taught() -> Dispenser {
+  var tap = pouring_a_liter(), now: Time = 0
+  _ = pulses(edit tap, 521, edit now)
+  _ = tap.tick(8_010 * ms)
+  expect tap.collect() is not none and tap.lead_micros() == 175 * ms
+  tap
+}
+
+// Records 1, 2 and 3, which have 800, 600 and 400 ml remaining.
+fn three_records() -> (Record, Record, Record) {
+  var tap = pouring_a_liter(), now: Time = 0
+  records = List.filled_by(3, _ => {
+    _ = pulses(edit tap, 100, edit now)
+    tap.save()
+  })
+
+  (records[0], records[1], records[2])
+}
+
+fn remaining_ml(first: [u8], second: [u8]) -> Int? {
+  Dispenser.restore(usual, first, second).sale?.remaining_ml()
+}
+
+fn alarm(tap: Dispenser) -> (Bool, Int) { (tap.totals.is_leaking, tap.totals.leaks) }
+
+fn save_contents(edit tap: Dispenser) -> Contents {
+  record.decode(tap.save().bytes) else panic("the record is damaged")
 }
 
 test "a fill that the power cut waits to be resumed, and then gets what remained when it was saved" {
   var before = pouring_a_liter(), now: Time = 0
   _ = pulses(edit before, 200, edit now)
-  record = before.save()
-  expect record.number == 1 and record.slot == :first
+  saved = before.save()
+  expect saved.number == 1 and saved.slot == :first
   expect pulses(edit before, 50, edit now) == :open
 
-  var tap = restored(record)
+  var tap = restored(saved)
   expect tap.valve() == :closed
   expect tap.sale?.phase == :paused(:power_cut) and tap.sale?.remaining_ml() == 600
   expect (tap.totals.pulses, tap.totals.delivered_ml()) == (200, 400)
   expect tap.pulse(1_000) == :closed and tap.totals.leaked_ml() == 2
 
-  (sale, totals) = (tap.sale, tap.totals)
+  (fill, books) = (tap.sale, tap.totals)
   now = 60_000 * ms
   expect tap.pause(1_000) == :closed and tap.tick(now) == :closed
-  expect tap.sale == sale and tap.totals == totals
+  expect tap.sale == fill and tap.totals == books
 
   expect tap.resume(now) == :open and pulses(edit tap, 300, edit now) == :open
   expect pulses(edit tap, 1, edit now) == :closed
@@ -68,75 +101,10 @@ test "a restored fill bars a change of curve until its receipt is collected" {
   expect tap.set_curve(curve) succeeds
 }
 
-// It has sold a liter, whose closing taught it a lead of 175 ms. Its last tick was at 8,010 ms.
-fn taught() -> Dispenser {
-  var tap = pouring_a_liter(), now: Time = 0
-  _ = pulses(edit tap, 521, edit now)
-  _ = tap.tick(8_010 * ms)
-  expect tap.collect() is not none and tap.lead_micros() == 175 * ms
-  tap
-}
-
 test "the lead comes back, even if the new closing time is shorter" {
   var before = taught()
   tap = restored(before.save(), Config { ..usual, closing_micros: 100 * ms })
   expect tap.lead_micros() == 175 * ms
-}
-
-// Records 1, 2 and 3, which have 800, 600 and 400 ml remaining.
-fn three_records() -> (Record, Record, Record) {
-  var tap = pouring_a_liter(), now: Time = 0
-  records = List.filled_by(3, _ => {
-    _ = pulses(edit tap, 100, edit now)
-    tap.save()
-  })
-
-  (records[0], records[1], records[2])
-}
-
-fn remaining_ml(first: [u8], second: [u8]) -> Int? {
-  Dispenser.restore(usual, first, second).sale?.remaining_ml()
-}
-
-test "the record with the higher number is used, or the first on a tie" {
-  (one, two, three) = three_records()
-  expect remaining_ml(three.bytes, two.bytes) == 400 and remaining_ml(two.bytes, three.bytes) == 400
-
-  var other = pouring_a_liter()
-  tied = other.save()
-  expect remaining_ml(one.bytes, tied.bytes) == 800 and remaining_ml(tied.bytes, one.bytes) == 1_000
-}
-
-type Damage = changed | shortened | lengthened
-
-test "a damaged record gives way to the one before, and its number and slot are used again" {
-  (_, two, three) = three_records()
-  damage = each(Damage.all)
-  for at in 0..record_size {
-    var slot = copy three.bytes[..]
-    match damage {
-      :changed => slot[at] ^= 1
-      :shortened => slot.truncate(at)
-      :lengthened => slot.insert(at + 1, three.bytes[at])
-    }
-
-    var tap = Dispenser.restore(usual, slot, two.bytes)
-    expect tap.sale?.remaining_ml() == 600
-    expect tap.save() is Record { number: 3, slot: :first, .. }
-  }
-}
-
-test "a write that stops at any byte loses only that record" {
-  (one, two, three) = three_records()
-  for written in 0..=record_size {
-    slot = three.bytes[..written] + one.bytes[written..]
-    expect remaining_ml(slot, two.bytes) == if written == record_size { 400 } else { 600 }
-  }
-}
-
-test "restoring fails if both slots are blank" {
-  blank = List.filled(each(0, record_size, 512), each(u8(0), u8(255)))
-  expect Dispenser.restore(usual, blank, blank) fails NoSoundRecord {}
 }
 
 test "a can that was full as the valve closed has its receipt, but makes no test fill" {
@@ -183,8 +151,6 @@ test "a fill that was canceled has its receipt ready" {
   expect tap.collect() is some(Receipt { charged_ml: 200, interruption: some(:canceled), .. })
 }
 
-fn alarm(tap: Dispenser) -> (Bool, Int) { (tap.totals.is_leaking, tap.totals.leaks) }
-
 test "the leak alarm goes on counting, and follows a new limit at once" {
   var before = idle(), now: Time = 0
   _ = pulses(edit before, 20, edit now)
@@ -220,6 +186,105 @@ test "a restored fill keeps its overfill, and the coasting pulses that were due"
 
   _ = tap.start(1_000, now + 3_000 * ms)
   expect tap.sale?.target == 1_100_000_000
+}
+
+test "the record with the higher number is used, or the first on a tie" {
+  (one, two, three) = three_records()
+  expect remaining_ml(three.bytes, two.bytes) == 400 and remaining_ml(two.bytes, three.bytes) == 400
+
+  var other = pouring_a_liter()
+  tied = other.save()
+  expect remaining_ml(one.bytes, tied.bytes) == 800 and remaining_ml(tied.bytes, one.bytes) == 1_000
+}
+
+type Damage = changed | shortened | lengthened
+
+test "a damaged record gives way to the one before, and its number and slot are used again" {
+  (_, two, three) = three_records()
+  damage = each(Damage.all)
+  for at in 0..record_size {
+    var slot = copy three.bytes[..]
+    match damage {
+      :changed => slot[at] ^= 1
+      :shortened => slot.truncate(at)
+      :lengthened => slot.insert(at + 1, three.bytes[at])
+    }
+
+    var tap = Dispenser.restore(usual, slot, two.bytes)
+    expect tap.sale?.remaining_ml() == 600
+    expect tap.save() is Record { number: 3, slot: :first, .. }
+  }
+}
+
+test "a write that stops at any byte loses only that record" {
+  (one, two, three) = three_records()
+  for written in 0..=record_size {
+    slot = three.bytes[..written] + one.bytes[written..]
+    expect remaining_ml(slot, two.bytes) == if written == record_size { 400 } else { 600 }
+  }
+}
+
+test "restoring fails if both slots are blank" {
+  blank = List.filled(each(0, record_size, 512), each(u8(0), u8(255)))
+  expect Dispenser.restore(usual, blank, blank) fails NoSoundRecord {}
+}
+
+type Forgery =
+  | number_zero
+  | last_number
+  | endless_coasting
+  | charge_for_the_current_can
+  | can_beyond_the_books
+  | water_pulse_beyond_the_books
+  | air_pulse_beyond_the_books
+
+test "a record with a right checksum is passed over if its figures break a rule" {
+  var tap = idle(simple), now: Time = 0
+  sound = tap.save()
+  _ = tap.start(100, now)
+  _ = pulses(edit tap, 10, edit now)
+  var saved = save_contents(edit tap)
+  expect Dispenser.restore(tap.config, sound.bytes, record.encode(saved).bytes).last_record == 2
+
+  match each(Forgery.all) {
+    :number_zero => saved.number = 0
+    :last_number => saved.number = Int.max_value()
+    :endless_coasting => saved.coasting = 1 << 16
+    :charge_for_the_current_can => {
+      saved.totals[Int(totals.Field.fills)] = 1
+      saved.totals[Int(totals.Field.charged_ml)] = 1
+    }
+    :can_beyond_the_books => saved.sale[Int(sale.Field.poured)] += 1
+    :water_pulse_beyond_the_books => saved.sale[Int(sale.Field.water_pulses)] += 1
+    :air_pulse_beyond_the_books => saved.sale[Int(sale.Field.air_pulses)] += 1
+  }
+
+  forged = record.encode(saved)
+  expect Dispenser.restore(tap.config, [], forged.bytes) fails NoSoundRecord {}
+  expect Dispenser.restore(tap.config, sound.bytes, forged.bytes).last_record == 1
+}
+
+// Kiosks keep records, so if this has to change, so does the version in record.stet.
+test "the figures of a record, worked by hand" {
+  var tap = idle(), now: Time = 0
+  _ = tap.start(1_000, now)
+  _ = pulses(edit tap, 521, edit now)
+  _ = wait_for_valve(edit tap, edit now)
+  _ = tap.collect()
+  _ = pulses(edit tap, 3, edit now)
+  _ = tap.start(100, now)
+  _ = pulses(edit tap, 10, edit now)
+  _ = race_then(edit tap, 4, edit now)
+  _ = tap.pause(now)
+  _ = wait_for_valve(edit tap, edit now)
+  _ = pulses(edit tap, 7, edit now)
+
+  saved = save_contents(edit tap)
+  ml = 1_000_000
+  expect (saved.number, saved.coasting) == (1, 37) and saved.shutoff == [1, 200_000, 12_500]
+  expect saved.curve[..4] == [0, 2 * ml, 0, 2 * ml]
+  expect saved.totals == [546, 531, 12, 3, 1_062 * ml, 6 * ml, 14 * ml, 0, 0, 14 * ml, 1, 0, 1_000]
+  expect saved.sale == [100, 100_200_000, 20 * ml, 8 * ml, 10, 5, 100 * ms, 1, 1, 0]
 }
 
 // The checksum covers every figure, so this fails if any of them moves.
@@ -259,4 +324,15 @@ test "a record that an earlier version of the driver saved still restores" {
   tap = Dispenser.restore(usual, bytes, [])
   expect tap.sale?.phase == :paused(:power_cut) and tap.sale?.remaining_ml() == 600
   expect tap.sale?.target == 1_002_000_000 and tap.totals.pulses == 200
+}
+
+test "an old record whose order was lowered below its count still restores" {
+  var tap = idle(simple), now: Time = 0
+  _ = tap.start(100, now)
+  _ = pulses(edit tap, 10, edit now)
+  var saved = save_contents(edit tap)
+  saved.sale[Int(sale.Field.ordered_ml)] = 1
+  saved.sale[Int(sale.Field.target)] = 1_000_000
+  tap = Dispenser.restore(tap.config, record.encode(saved).bytes, [])
+  expect tap.collect() is some(Receipt { delivered_ml: 20, charged_ml: 1, .. })
 }
