@@ -1,5 +1,6 @@
 // Changing the order during a fill, as a kiosk sees it.
 import fairmeasure { Config, Curve, Dispenser, Order, Receipt, Refusal, Time, Valve }
+import ../simulation { Kiosk, experienced }
 import ./helpers { idle, ms, pouring_a_liter, pulses, usual, wait_for_valve }
 
 // With these, an order that's lowered to the can's count leaves it full.
@@ -237,4 +238,41 @@ test "a restored fill finishes at once if a change and the new overfill leave it
   receipt = tap.collect() else panic("the fill didn't finish")
   expect amounts(receipt) == (400, 400, 400) and receipt.interruption == :power_cut
   expect receipt.as_test_fill(400) is none
+}
+
+test "an order that's doubled as the valve closes early is topped up to its new measure" {
+  var kiosk = Kiosk(:water(15.0))
+  var driver = experienced(edit kiosk)
+  fills = driver.totals.fills
+  _ = driver.start(10_000, kiosk.now)
+  kiosk.can_ml = 0.0
+  while driver.valve() is :open { kiosk.run(edit driver, 1ms) }
+  closed_at = driver.sale?.switched_at else panic("the receipt wasn't collected")
+
+  kiosk.run(edit driver, each(0ms, 50ms, 99ms))
+  expect driver.change_order(20_000, kiosk.now) == :closed
+  while driver.sale?.phase == :closing(none) { kiosk.run(edit driver, 1ms) }
+  expect driver.valve() == :open and 3_000_000 <= kiosk.now - closed_at <= 3_100_000
+
+  expect kiosk.finish(edit driver) is some(Receipt { charged_ml: 20_000, interruption: none, .. })
+  expect 20_000.0 <= kiosk.can_ml < 20_100.0
+  expect driver.totals.fills == fills + 1
+}
+
+test "an order that's lowered to about what the can has gets no more than the valve's overrun" {
+  var kiosk = Kiosk(:water(15.0))
+  var driver = experienced(edit kiosk)
+  _ = driver.start(20_000, kiosk.now)
+  kiosk.can_ml = 0.0
+  while kiosk.can_ml < 10_000.0 { kiosk.run(edit driver, 1ms) }
+
+  counted_ml = driver.sale?.delivered_ml() else panic("the receipt wasn't collected")
+  expect driver.change_order(5_000, kiosk.now) fails :already_poured
+
+  ordered_ml = each(counted_ml, 10_100, 10_280)
+  _ = driver.change_order(ordered_ml, kiosk.now)
+  expect kiosk.finish(edit driver)?.charged_ml == ordered_ml
+
+  // The overrun is 1.2 s at 250 ml a second.
+  expect F64(ordered_ml) <= kiosk.can_ml < 10_350.0
 }

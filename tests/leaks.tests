@@ -1,5 +1,6 @@
 // What passes the shut valve, and the alarm that it raises.
 import fairmeasure { Time }
+import ../simulation { Kiosk, calibrated, sputtering }
 import ./helpers { idle, ms, pulses, race_then, simple, wait_for_valve }
 
 test "water through a shut valve is leakage, even during a pause" {
@@ -68,4 +69,34 @@ test "a paused fill's coasting pulses are doubtful until the valve has shut, and
   _ = pulses(edit tap, 28, edit now, period: 1_000 * ms)
   expect tap.sale?.doubtful == 4_000_000 and tap.sale?.remaining_ml() == 98
   expect (tap.totals.suspect_ml(), tap.totals.leaked) == (52, 0) and tap.totals.is_leaking
+}
+
+test "a valve that drips or jams open still ends the sale, and the rest is a leak" {
+  var kiosk = Kiosk(:water(20.0))
+  var driver = calibrated(edit kiosk)
+  lead = driver.lead_micros()
+  kiosk.valve_leak = each(0.1, 1.0)
+  expect kiosk.fill(edit driver, 5_000)?.charged_ml == 5_000
+  if kiosk.valve_leak == 1.0 { expect driver.lead_micros() == lead }
+
+  leaked_before = driver.totals.leaked_ml()
+  kiosk.can_ml = 0.0
+  kiosk.run(edit driver, 1m)
+  expect driver.totals.is_leaking and driver.totals.leaks == 1
+  expect 0.99 < F64(driver.totals.leaked_ml() - leaked_before) / kiosk.can_ml < 1.01
+}
+
+test "a sputtering main raises the alarm if the valve is stuck open, and not if it's sound" {
+  var kiosk = Kiosk(:water(15.0))
+  var driver = calibrated(edit kiosk)
+  is_stuck = each(true, false)
+  kiosk.valve_leak = if is_stuck { 1.0 } else { 0.0 }
+  kiosk.can_ml = 0.0
+  for elapsed_ms in 0..60_000 {
+    kiosk.supply = sputtering(15.0, 100, 200, elapsed_ms)
+    kiosk.run(edit driver, 1ms)
+    expect driver.totals.is_leaking or kiosk.can_ml < 200.0
+  }
+
+  expect driver.totals.is_leaking == is_stuck and driver.totals.leaks == Int(is_stuck)
 }

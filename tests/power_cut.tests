@@ -6,6 +6,7 @@ import ../fairmeasure {
 }
 import ../record { Contents }
 import ../sale
+import ../simulation { Kiosk, experienced }
 import ../totals
 import ./helpers { idle, ms, pouring_a_liter, pulses, race_then, simple, usual, wait_for_valve }
 
@@ -186,6 +187,44 @@ test "a restored fill keeps its overfill, and the coasting pulses that were due"
 
   _ = tap.start(1_000, now + 3_000 * ms)
   expect tap.sale?.target == 1_100_000_000
+}
+
+test "a power cut between sales loses nothing that was learned" {
+  var kiosk = Kiosk(:water(15.0))
+  var driver = experienced(edit kiosk)
+  kiosk.supply = :water(35.0)
+  var revived = Dispenser.restore(simulation.config, driver.save().bytes, [])
+  expect revived.lead_micros() == driver.lead_micros()
+  expect revived.curve == driver.curve and revived.totals == driver.totals
+
+  var after_cut = copy kiosk
+  after_cut.cut_power(1m)
+  expect after_cut.fill(edit revived, 20_000) is not none
+  expect 20_000.0 <= after_cut.can_ml < 20_100.0
+
+  expect kiosk.fill(edit driver, 20_000) is not none
+  expect revived.lead_micros() == driver.lead_micros()
+}
+
+test "a power cut in the middle of a can leaves it full, and not much more" {
+  var kiosk = Kiosk(:water(15.0))
+  var driver = experienced(edit kiosk)
+  var slots: [List<u8>; 2] = [[], []]
+  _ = driver.start(20_000, kiosk.now)
+  kiosk.can_ml = 0.0
+  for _ in 0..40 {
+    kiosk.run(edit driver, 1s)
+    saved = driver.save()
+    slots[Int(saved.slot)] = saved.bytes
+  }
+
+  kiosk.run(edit driver, 900ms)
+  kiosk.cut_power(1m)
+  driver = Dispenser.restore(simulation.config, slots[0], slots[1])
+  _ = driver.resume(kiosk.now)
+  expect kiosk.finish(edit driver)
+    is some(Receipt { charged_ml: 20_000, interruption: some(:power_cut), .. })
+  expect 20_000.0 <= kiosk.can_ml < 20_700.0
 }
 
 test "the record with the higher number is used, or the first on a tie" {

@@ -1,6 +1,9 @@
 // A main whose water stops and starts, and what a pulse is worth after such a gap.
 import fairmeasure { Config, Dispenser, TestFill, Time, calibrate }
+import ../simulation { Kiosk, experienced, five_rates }
 import ./helpers { ms, usual }
+
+const down_to_a_trickle: List<F64> = [0.3, 4.0, 10.0, 22.0, 38.0]
 
 // Its curve runs straight from a period of 10 ms to one of 110.
 fn sloped_tap(fast_ml: Int = 2, slow_ml: Int = 3, config: Config = usual) -> Dispenser {
@@ -17,6 +20,21 @@ fn worths(edit tap: Dispenser, times: [Time]) -> List<Int> {
     _ = tap.pulse(at)
     tap.totals.delivered + tap.totals.leaked - before
   })
+}
+
+// Sells 20 liters from a main that gives water and nothing by turns. Returns what's in the can.
+fn surge(edit kiosk: Kiosk, edit driver: Dispenser, flow: F64, water_ms: Int, gap_ms: Int) -> F64 {
+  _ = driver.start(20_000, kiosk.now)
+  kiosk.can_ml = 0.0
+  while driver.sale?.phase is some(:pouring | :closing(_)) {
+    kiosk.supply = :water(flow)
+    kiosk.run(edit driver, Duration.from_ms(water_ms))
+    kiosk.supply = :water(0.0)
+    kiosk.run(edit driver, Duration.from_ms(gap_ms))
+  }
+
+  expect driver.collect()?.charged_ml == 20_000
+  kiosk.can_ml
 }
 
 test "water whose period more than doubles is worth no more than at the previous pace" {
@@ -52,4 +70,25 @@ test "a restored driver's first pulse has a period of a minute, and follows no g
   _ = worths(edit tap, [0, 10 * ms])
   tap = Dispenser.restore(usual, tap.save().bytes, [])
   expect worths(edit tap, [0, 110 * ms]) == [3_000_000, 3_000_000]
+}
+
+test "a main that comes in surges doesn't leave the can short" {
+  (flow, water_ms, gap_ms) = each((2.0, 200, 800), (2.0, 1_000, 1_000), (4.0, 100, 100))
+  var kiosk = Kiosk(:water(15.0))
+  var driver = experienced(edit kiosk, each(down_to_a_trickle, five_rates))
+  expect 20_000.0 <= surge(edit kiosk, edit driver, flow, water_ms, gap_ms) < 20_100.0
+}
+
+test "surges that are very brief or close together leave the can as short as README.md says" {
+  (flow, water_ms, gap_ms, usual_ml, trickle_ml) = each(
+    (2.0, 100, 800, 19_860.0, 16_300.0),
+    (2.0, 50, 800, 19_620.0, 12_800.0),
+    (8.0, 10, 800, 18_780.0, 12_250.0),
+    (2.0, 200, 50, 19_890.0, 19_730.0),
+  )
+
+  (rates, can_ml) = each((five_rates, usual_ml), (down_to_a_trickle, trickle_ml))
+  var kiosk = Kiosk(:water(15.0))
+  var driver = experienced(edit kiosk, rates)
+  expect (surge(edit kiosk, edit driver, flow, water_ms, gap_ms) - can_ml).abs() < 10.0
 }
