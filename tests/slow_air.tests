@@ -70,28 +70,40 @@ test "pauses for froth on a weak main don't leave the can short" {
     < 20_500.0
 }
 
-// README.md's limits on air that passes for water, in the order of its columns. Each main has 1 ms
-// of air after each `water_ms`.
-table SlowAir   | leak: F64 | flow: F64 | water_ms: Int | limits_ml: (Int, Int, Int, Int) {
-  sound_valve   | 0.0       | 0.0       | 0             | (40, 0, 220, 120)
-  worn_valve    | 0.05      | 0.0       | 0             | (110, 0, 1_050, 190)
-  badly_worn    | 0.1       | 0.0       | 0             | (180, 300, 1_900, 270)
-  worst_worn    | 0.125     | 0.0       | 0             | (220, 500, 2_350, 320)
-  weak_froth    | 0.0       | 1.5       | 6             | (90, 0, 400, 400)
-  dry_froth     | 0.0       | 0.0       | 6             | (190, 350, 450, 400)
-  worn_in_froth | 0.1       | 0.0       | 6             | (210, 450, 650, 450)
+// Each main has 1 ms of air after each `water_ms`.
+table SlowAir   | leak: F64 | flow: F64 | water_ms: Int {
+  sound_valve   | 0.0       | 0.0       | 0
+  worn_valve    | 0.05      | 0.0       | 0
+  badly_worn    | 0.1       | 0.0       | 0
+  worst_worn    | 0.125     | 0.0       | 0
+  weak_froth    | 0.0       | 1.5       | 6
+  dry_froth     | 0.0       | 0.0       | 6
+  worn_in_froth | 0.1       | 0.0       | 6
+}
+
+type Limits { opening: Int, five_pauses: Int, quick_stop: Int, empty_cup: Int }
+
+// README.md's table of how much air passes for water.
+table limits_ml(air: SlowAir) -> Limits {
+  :sound_valve   => Limits { opening: 40, five_pauses: 0, quick_stop: 220, empty_cup: 120 }
+  :worn_valve    => Limits { opening: 110, five_pauses: 0, quick_stop: 1_050, empty_cup: 190 }
+  :badly_worn    => Limits { opening: 180, five_pauses: 300, quick_stop: 1_900, empty_cup: 270 }
+  :worst_worn    => Limits { opening: 220, five_pauses: 500, quick_stop: 2_350, empty_cup: 320 }
+  :weak_froth    => Limits { opening: 90, five_pauses: 0, quick_stop: 400, empty_cup: 400 }
+  :dry_froth     => Limits { opening: 190, five_pauses: 350, quick_stop: 450, empty_cup: 400 }
+  :worn_in_froth => Limits { opening: 210, five_pauses: 450, quick_stop: 650, empty_cup: 450 }
 }
 
 test "air passes for no more water than README.md says" {
   set_time_limit(120s)
   air = each(SlowAir.all)
-  (opening_ml, five_pauses_ml, quick_stop_ml, empty_cup_ml) = air.limits_ml
+  limits = limits_ml(air)
   var bench = Kiosk(:water(15.0))
   var taught = experienced(edit bench)
   saved = taught.save().bytes
   bench.valve_leak = air.leak
 
-  for (coasting_pulses, short_ml) in [(u16(48), five_pauses_ml), (100, 0)] {
+  for (coasting_pulses, short_ml) in [(u16(48), limits.five_pauses), (100, 0)] {
     var kiosk = copy bench
     var driver = Dispenser.restore(Config { ..simulation.config, coasting_pulses }, saved, [])
     can_ml = fill_through_froth(edit kiosk, edit driver, air.flow, air.water_ms, pauses: 5)
@@ -108,10 +120,10 @@ test "air passes for no more water than README.md says" {
     }
 
     receipt = driver.collect() else panic("the fill was canceled")
-    expect F64(receipt.charged_ml) - kiosk.can_ml < F64(quick_stop_ml)
+    expect F64(receipt.charged_ml) - kiosk.can_ml < F64(limits.quick_stop)
   }
 
-  for ordered_ml in empty_cup_ml..1_000 by 20 {
+  for ordered_ml in limits.empty_cup..1_000 by 20 {
     var kiosk = copy bench, driver = Dispenser.restore(simulation.config, saved, [])
     _ = driver.start(ordered_ml, kiosk.now)
     kiosk.can_ml = 0.0
@@ -119,7 +131,7 @@ test "air passes for no more water than README.md says" {
     sale = driver.sale else panic("the receipt wasn't collected")
     expect sale.phase == :paused(:air)
     if ordered_ml > 800 {
-      expect F64(sale.delivered_ml()) - kiosk.can_ml < F64(opening_ml)
+      expect F64(sale.delivered_ml()) - kiosk.can_ml < F64(limits.opening)
     }
   }
 }
