@@ -342,7 +342,7 @@ pub fn Dispenser.cancel(edit self, now: Time) -> Valve {
   claim result == :closed and @valve() == :closed
   claim has_stopped(old @sale, @sale, :canceled, now)
 
-  if edit @sale is some(fill) { fill.interrupt(:canceled, now) }
+  if edit @sale is some(fill) { fill.cancel(now) }
   @valve()
 }
 

@@ -141,15 +141,13 @@ internal fn Sale.add_water(
 ) {
   require @phase is :pouring | :closing(_)
 
-  @poured = plus(@poured, volume)
+  poured = plus(@poured, volume)
+  if (is_enough or poured >= @target) and @phase is :pouring { @close(none, at) }
+  @poured = poured
   @water_pulses = plus(@water_pulses, 1)
   @flow_micros = plus(@flow_micros, (at - @dry_since).clamp(0, period))
   @dry_since = at
   @is_in_air = false
-  if @phase is :pouring and (is_enough or @poured >= @target) {
-    @phase = :closing(none)
-    @switched_at = at
-  }
 }
 
 internal fn Sale.add_air(edit self) {
@@ -164,22 +162,24 @@ internal fn Sale.add_doubt(edit self, volume: PulseVolume, at: Time, config: Con
   if @phase is :pouring and @is_past_allowance(config) { @interrupt(:air, at) }
 }
 
-// Stops the fill. If the valve is already closing, this keeps it from opening again for a top-up.
-// A fill that's already stopped keeps its reason, unless it's being canceled.
+// Stops the fill until it's resumed. If the valve is already closing, this keeps it from opening
+// again for a top-up. A fill that's already stopped keeps its reason.
 internal fn Sale.interrupt(edit self, reason: Interruption, now: Time) {
-  if @is_over() or (@is_stopped() and reason is not :canceled) { return }
+  proved require reason is not :canceled
 
-  match @phase {
-    :pouring => {
-      @phase = :closing(reason)
-      @switched_at = now
-    }
-    :closing(_) => @phase = :closing(reason)
-    :paused(_) => @phase = :finished
-    :finished => return
+  if @is_over() or @is_stopped() { return }
+  @close(reason, now)
+}
+
+// Ends the fill for good. One that's paused finishes at once, since its valve has already shut.
+internal fn Sale.cancel(edit self, now: Time) {
+  if @is_over() { return }
+  if @phase is :paused(_) {
+    @phase = :finished
+    @interruption = :canceled
+  } else {
+    @close(:canceled, now)
   }
-
-  @interruption = reason
 }
 
 // Opens the valve again, even if it hasn't finished closing. Returns false if the fill isn't
@@ -196,18 +196,17 @@ internal fn Sale.resume(edit self, now: Time) -> Bool {
 internal fn Sale.change_order(edit self, ordered_ml: Order, now: Time, config: Config) {
   proved require not @is_over() and ordered_ml >= @delivered_ml()
 
-  @ordered_ml = ordered_ml
-  @target = target_for(ordered_ml, config.overfill_per_mille)
-  if @poured < @target { return }
-
-  match @phase {
-    :pouring => {
-      @phase = :closing(none)
-      @switched_at = now
+  target = target_for(ordered_ml, config.overfill_per_mille)
+  if @poured >= target {
+    match @phase {
+      :pouring => @close(none, now)
+      :paused(_) => @phase = :finished
+      :closing(_) | :finished => {}
     }
-    :paused(_) => @phase = :finished
-    :closing(_) | :finished => {}
   }
+
+  @ordered_ml = ordered_ml
+  @target = target
 }
 
 // Does whatever has come due by now.
@@ -216,25 +215,42 @@ internal fn Sale.advance(edit self, now: Time, config: Config) {
     :pouring => if now - @dry_since >= config.dry_micros {
       @interrupt(if @is_in_air { :air } else { :no_water }, now)
     }
-    :closing(reason) => if not @is_receiving(now, config) { @settle(reason, now, config) }
+    :closing(_) => if not @is_receiving(now, config) { @settle(now, config) }
     :paused(_) | :finished => {}
   }
 }
 
 // The valve has shut, so what's in the can is known.
-fn Sale.settle(edit self, reason: Interruption?, now: Time, config: Config) {
-  proved require @phase == :closing(reason)
+fn Sale.settle(edit self, now: Time, config: Config, is_after_cut: Bool = false) {
+  proved require @phase is :closing(_)
 
   if @is_over() {
     @phase = :finished
-  } else if reason is some(cause) {
-    @phase = :paused(cause)
+  } else if @phase is :closing(some(reason)) {
+    @pause_for(reason)
   } else if @is_past_allowance(config) {
-    @phase = :paused(:air)
-    @interruption = :air
+    @pause_for(:air)
+  } else if is_after_cut {
+    @pause_for(:power_cut)  // The can may have gone, so the valve mustn't open by itself.
   } else {
     @open(now)  // Less came through than was predicted, so the can is topped up.
   }
+}
+
+fn Sale.pause_for(edit self, reason: Interruption) {
+  proved require not @is_over() and reason is not :canceled
+
+  @phase = :paused(reason)
+  @interruption = reason
+}
+
+// Tells the valve to close, for an interruption or else because the can is about to be full. The
+// closing time runs from when it was first told. Call it before the can becomes full, since a full
+// can may never be pouring.
+fn Sale.close(edit self, reason: Interruption?, now: Time) {
+  if @phase is :pouring { @switched_at = now }
+  @phase = :closing(reason)
+  if reason is not none { @interruption = reason }
 }
 
 fn Sale.open(edit self, now: Time) {
@@ -324,13 +340,17 @@ internal fn restore(number: Int, figures: Figures, config: Config) -> Sale? {
 
   if not is_possible { return none }
 
+  interruption = if reason == 0 { none } else { some(try Interruption.all.get(reason - 1)) }
+
+  // The cut closed the valve, whatever the fill was doing. So it's rebuilt as closing, for any
+  // reason that had stopped it, and `settle` decides its phase as at the end of any other closing.
   var fill = Sale {
     number,
     ordered_ml,
     target,
     poured,
-    phase: :closing(none),
-    interruption: if reason == 0 { none } else { try Interruption.all.get(reason - 1) },
+    phase: :closing(if stopped == 1 { interruption } else { none }),
+    interruption,
     switched_at: 0,
     dry_since: 0,
     doubtful: saved(figures, :doubtful),
@@ -340,21 +360,8 @@ internal fn restore(number: Int, figures: Figures, config: Config) -> Sale? {
     has_missed_pulses: missed == 1,
   }
 
-  fill.settle_after_cut(if stopped == 1 { fill.interruption } else { none }, config)
+  fill.settle(0, config, is_after_cut: true)
   fill
-}
-
-// As `settle`, but it never opens the valve, since the can may have gone.
-fn Sale.settle_after_cut(edit self, reason: Interruption?, config: Config) {
-  proved require reason is none or reason == @interruption
-
-  if @is_over() {
-    @phase = :finished
-  } else {
-    cause: Interruption = reason else if @is_past_allowance(config) { :air } else { :power_cut }
-    @phase = :paused(cause)
-    @interruption = cause
-  }
 }
 
 // These let proved.stet compare the private fields with what really happened.

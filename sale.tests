@@ -62,7 +62,7 @@ test "a canceled fill is charged for its whole milliliters, and can't come back"
     sale.advance(1_150, settings)
   }
 
-  sale.interrupt(:canceled, 2_000)
+  sale.cancel(2_000)
   sale.interrupt(:requested, 2_001)
   expect not sale.resume(2_002)
   sale.advance(3_000, settings)
@@ -117,7 +117,7 @@ test "a can that has its order but not its overfill can still be paused and resu
   expect sale.phase == :closing(none)
 
   // Stopping a can that's full doesn't count as an interruption.
-  sale.interrupt(:canceled, 1_500)
+  sale.cancel(1_500)
   sale.advance(2_400, settings)
   expect sale.receipt() is some(Receipt { charged_ml: 10, interruption: some(:requested), .. })
 }
