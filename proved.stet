@@ -52,16 +52,7 @@ pub fn serve(
   }
 
   _ = driver.start(ordered_ml, now) catch _ { return none }
-  for index, event in events {
-    invariant driver.sale is some(fill)
-      and fill.ordered_ml == ordered_ml
-      and fill.poured == driver.totals.delivered - before
-      and (fill.interruption != :canceled or events[..index].any(past => past is :cancel(_)))
-
-    apply_and_note(edit driver, event, edit ordered_ml)
-  }
-
-  driver.collect()
+  serve_the_rest(edit driver, edit ordered_ml, events)
 }
 
 // The same goes for the rest of a fill that's under way, such as one that was restored.
@@ -73,6 +64,7 @@ pub fn serve_the_rest(edit driver: Dispenser, edit ordered_ml: Order, events: [E
   claim if result is some(receipt) {
     (old driver.sale) is some(fill)
       and receipt.number == fill.number
+      and receipt.ordered_ml == ordered_ml
       and receipt.charged_ml <= ordered_ml
       and receipt.charged_ml * 1_000_000 <= fill.poured + driver.totals.delivered - before
       and (driver.totals.delivered - before >= max(ordered_ml * 1_000_000 - fill.poured, 0)
