@@ -238,7 +238,7 @@ These hold for any pulses, times, button presses and changes of order, in a new 
 - `pulse` and `tick` always end, never allocate, and can't panic unless a running total overflows, which takes nine billion liters.
 
 ### Where the proofs stop
-The proofs stop at the driver's answers. Calling `tick`, keeping calls from overlapping, storing the records and moving the valve are up to you. The ranges of times, orders and settings are checked at run time, and one that's out of range panics. The laws about whole fills, days and cuts are in proved.stet, and those about the curve and a single record are in proofs/.
+The proofs stop at the driver's answers. Calling `tick`, keeping calls from overlapping, storing the records and moving the valve are up to you. The ranges of times, orders and settings are checked at run time, and one that's out of range panics. The laws are in proofs/.
 
 ## What's only tested
 - That the counted water matches the real water. Whole fills are run on the simulated kiosk, whose 20-liter cans come out full and typically under 100 ml over. Nothing has run on real hardware.

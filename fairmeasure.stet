@@ -5,8 +5,6 @@
 
 pub module
 
-part proofs/power_cut
-
 import ./calibration
 import ./config
 import ./curve
@@ -434,6 +432,13 @@ pub fn Dispenser.restore(config: Config, first: [u8], second: [u8]) -> Dispenser
   (if is_second_later { take from_second } else { take from_first }) else fail NoSoundRecord {}
 }
 
+// Whatever the driver is doing, its record is sound under any settings, and brings it all back.
+pub proof fn comes_back(saved: Dispenser, bytes: [u8], config: Config) {
+  require saved.has_room_to_count() and saved.is_saved_in(bytes)
+
+  claim from_record(bytes, config) is some(driver) and driver.is_restored_from(saved, config)
+}
+
 // Returns none if the record isn't sound.
 fn from_record(bytes: [u8], config: Config) -> Dispenser? {
   from_contents(try record.decode(bytes), config)
@@ -460,7 +465,7 @@ fn from_contents(saved: Contents, config: Config) -> Dispenser? {
   }
 }
 
-// The claims here and in proved.stet are written in these terms, which are never compiled.
+// The claims here and in proofs/ are written in these terms, which are never compiled.
 
 // A pulse's period runs from the last pulse of any kind, and the first pulse has the longest.
 spec fn Dispenser.period_at(self, at: Time) -> Period {
@@ -477,7 +482,7 @@ pub spec fn Dispenser.water_worth(self, at: Time) -> Int {
   min(@pulse_worth(at), @curve.pulse_volume(@meter.last_period))
 }
 
-// This lets proved.stet compare the private meter with what really happened.
+// This lets the laws in proofs/ compare the private meter with what really happened.
 internal spec fn Dispenser.meter_state(self) -> Meter { @meter }
 
 // What a pulse at this time would be worth if it's doubtful, or else 0. It's doubtful if it's air,
@@ -544,4 +549,28 @@ spec fn has_new_order(before: Sale?, after: Sale?, ml: Order, now: Time, config:
     and later.phase == due
     and later.switched_at == (if closes { now } else { earlier.switched_at })
     and later.keeps_the_rest_of(earlier)
+}
+
+internal spec fn Dispenser.is_saved_in(self, bytes: [u8]) -> Bool {
+  @last_record > 0 and record.holds(bytes, @contents())
+}
+
+internal fn Dispenser.has_room_to_count(self) -> Bool {
+  max(max(@last_record, @totals.pulses), max(@totals.fills, @totals.leaks)) <= units.max_count
+}
+
+internal spec fn Dispenser.is_restored_from(self, saved: Dispenser, config: Config) -> Bool {
+  has_the_fill = match saved.sale {
+    some(earlier) => @sale is some(later) and later.is_restored_from(earlier, config)
+    none => @sale is none
+  }
+
+  has_the_fill
+    and @last_record == saved.last_record
+    and identical(@curve, saved.curve)
+    and @totals.are_restored_from(saved.totals, config)
+    and @shutoff.is_restored_from(saved.shutoff)
+    and @meter.coasting == saved.meter.coasting
+    and @meter.last_pulse_at is none
+    and @meter.last_period == units.max_period
 }

@@ -364,7 +364,7 @@ internal fn restore(number: Int, figures: Figures, config: Config) -> Sale? {
   fill
 }
 
-// These let proved.stet compare the private fields with what really happened.
+// These let the laws in proofs/ compare the private fields with what really happened.
 internal spec fn Sale.dry_spell_start(self) -> Int { @dry_since }
 internal spec fn Sale.dry_spell_has_air(self) -> Bool { @is_in_air }
 

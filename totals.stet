@@ -191,7 +191,7 @@ internal fn restore(figures: Figures, config: Config) -> Totals? {
   }
 }
 
-// This lets proved.stet compare the private field with what really happened.
+// This lets the laws in proofs/ compare the private field with what really happened.
 internal spec fn Totals.alarm_tally(self) -> Int { @lost_since_sale }
 
 // Whether these are the saved books, with the alarm set by the limit in `config`.
