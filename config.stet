@@ -12,8 +12,8 @@ pub data Config {
   // customer.
   coasting_pulses: u16,
 
-  // The longest that water keeps flowing once the valve is told to close. Pulses in that time
-  // belong to the sale, and later ones are leakage.
+  // The longest that water keeps flowing once the valve is told to close. Water in that time
+  // belongs to the sale, and later water is leakage. Air is booked as air whenever it comes.
   closing_micros: Micros,
 
   // A fill pauses itself when the valve has been open this long without a pulse of water.

@@ -305,7 +305,8 @@ pub fn Dispenser.change_order(edit self, ordered_ml: Order, now: Time) -> Valve 
 }
 
 // Stops the fill until it's resumed. This and `cancel` never fail, so a stop button always works.
-// A fill that's already closing or paused for `air` or `no_water` is left as it is.
+// A fill that `air`, `no_water`, `power_cut` or an earlier pause has already stopped is left as it
+// is, even if its valve is still closing. So is one that's full or canceled.
 pub fn Dispenser.pause(edit self, now: Time) -> Valve {
   claim is_same_fill(old @sale, @sale) and identical(@totals, old @totals)
   claim result == :closed and @valve() == :closed

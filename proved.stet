@@ -28,7 +28,8 @@ fn apply(edit driver: Dispenser, event: Event) {
   }
 }
 
-// Any call that changes a driver.
+// Any call that changes a driver, except `save`. That only changes the record's number, and is a
+// `Step` of its own in proofs/power_cut.stet.
 pub type Call = event(Event) | start(Order, Time) | set_curve(Curve) | collect
 
 fn make(edit driver: Dispenser, call: Call) -> Receipt? {

@@ -1,8 +1,7 @@
 // Predicts how much water will pass while the valve closes, and learns from each time that it does.
 //
 // What's learned is a time and not a volume: the valve acts as if the flow went on unchanged for
-// its
-// *lag*, and then stopped dead. So what one pressure teaches still holds at the next.
+// its *lag*, and then stopped dead. So what one pressure teaches still holds at the next.
 import ./config { Config }
 import ./units { Figure, Micros, Nanoliters, Period, PulseVolume, Time, max_period, plus }
 
