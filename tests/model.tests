@@ -1,6 +1,6 @@
-// Runs the driver beside a plain model that's written from the rules in NOTES.md. The model keeps a
-// list of the pulses and works every figure out from that. It only watches the valve, and doesn't
-// predict when the driver will close it early.
+// Runs the driver beside a plain model that's written from the rules in README.md and NOTES.md. The
+// model keeps a list of the pulses and works every figure out from that. It only watches the valve,
+// and doesn't predict when the driver will close it early.
 import fairmeasure {
   Config, Curve, Dispenser, Interruption, Phase, Refusal, TestFill, Valve, calibrate, record_size,
 }
