@@ -1,5 +1,4 @@
 // One customer's fill, from the order to the receipt.
-import arrays
 import ./calibration { TestFill, are_far_apart }
 import ./config { Config }
 import ./units { Figure, Nanoliters, Order, Period, PulseVolume, Time, nanoliters_per_ml, plus }
@@ -298,7 +297,13 @@ internal type Figures = [Figure; figure_count]
 // What's saved when there's no fill. A fill never gives these, since its order isn't 0.
 internal const no_figures: Figures = [0; figure_count]
 
-internal fn Sale.figures(self) -> Figures { arrays.map(Field.all, field => @figure(field)) }
+internal fn Sale.figures(self) -> Figures {
+  claim every field: Field { result[Int(field)] == @figure(field) }
+
+  var figures: Figures = [0; figure_count]
+  for i, field in Field.all { figures[i] = @figure(field) }
+  figures
+}
 
 fn Sale.figure(self, field: Field) -> Figure {
   match field {

@@ -1,5 +1,4 @@
 // The kiosk's books, since the driver was new. They carry on when it's restored.
-import arrays
 import ./config { Config }
 import ./sale { Receipt, Sale }
 import ./units { Figure, Nanoliters, PulseVolume, could_measure, nanoliters_per_ml, plus }
@@ -125,7 +124,13 @@ internal type Field =
 internal const figure_count = Field.all.size
 internal type Figures = [Figure; figure_count]
 
-internal fn Totals.figures(self) -> Figures { arrays.map(Field.all, field => @figure(field)) }
+internal fn Totals.figures(self) -> Figures {
+  claim every field: Field { result[Int(field)] == @figure(field) }
+
+  var figures: Figures = [0; figure_count]
+  for i, field in Field.all { figures[i] = @figure(field) }
+  figures
+}
 
 fn Totals.figure(self, field: Field) -> Figure {
   match field {
